@@ -110,3 +110,21 @@ proof fn order_is_transitive(a: Ratio, b: Ratio, c: Ratio) {
   scaling_keeps_order(b.rise * c.run, c.rise * b.run, a.run)
   scaling_keeps_order(a.rise * c.run, c.rise * a.run, b.run)
 }
+
+pub proof fn Slopes.has_its_ends(self) { claim @has(@low.ratio()) and @has(@high.ratio()) }
+
+// To the right of a pivot the steeper of two lines is higher, and to the left the flatter one is.
+pub proof fn steeper_is_higher(flat: Ratio, steep: Ratio, run: Int, rise: Int) {
+  claim if is_at_most(flat, steep) and run >= 0 and steep.rise * run <= steep.run * rise {
+    flat.rise * run <= flat.run * rise
+  }
+
+  claim if is_at_most(flat, steep) and run <= 0 and flat.rise * run <= flat.run * rise {
+    steep.rise * run <= steep.run * rise
+  }
+
+  if run > 0 { order_is_transitive(flat, steep, Ratio { rise, run }) }
+  if run < 0 {
+    order_is_transitive(Ratio { rise: -rise, run: -run }, flat, steep)
+  }
+}
