@@ -1,0 +1,182 @@
+// The straight lines that could relate two sample counters, given the messages between them.
+//
+// A line takes a position on one counter (x) to the other's position at the same instant (y).
+// Positions are continuous, and a counter that reads n is somewhere from n up to n + 1. All that's
+// assumed about the network is that no message arrives before it's sent.
+part proofs/fit
+
+import ./ceilings { Line, highest, is_exceeded, is_redundant, prune, slopes_under, through }
+import ./slopes { Point, Ratio, Slope, Slopes, lift }
+
+// A negative sample is one from before its counter started. 2^48 is 46 years at 192 kHz.
+pub type Sample = Int where -(1 << 48) <= it <= 1 << 48
+
+// The samples from `first` to `last`, including both.
+pub data Span { first: Sample, last: Sample } where first <= last
+
+pub fn Span.is_within(self, other: Span) -> Bool { other.first <= @first and @last <= other.last }
+
+// Nothing is assumed about speeds, except that counters go forward and none is absurdly fast.
+pub const any_speed = Slopes {
+  low: Slope { rise: 1, run: 1 << 32 },
+  high: Slope { rise: 1 << 32, run: 1 },
+}
+
+pub type Fit {
+  // The speed of y relative to x. It's none once the messages have contradicted each other.
+  pub readonly slopes: Slopes? = any_speed,
+  ceilings: List<Point> = [],
+  // The points that a line has to pass over. They're stored turned, which makes them ceilings too.
+  floors: List<Point> = [],
+}
+  claim if @slopes is some(slopes) { has_room(slopes, @ceilings, @floors) }
+
+// Whether each of these slopes rises, and has a line that fits between the ceilings and the floors.
+spec fn has_room(slopes: Slopes, near: [Point], far: [Point]) -> Bool {
+  every slope: Ratio {
+    if slopes.has(slope) {
+      slope.rise > 0 and every point in near { turned(through(point, slope)).is_under(far) }
+    }
+  }
+}
+
+spec fn turned(line: Line) -> Line { Line { slope: line.slope, lift: -line.lift } }
+
+pub spec fn Fit.allows(self, line: Line) -> Bool {
+  @slopes is some(slopes)
+    and slopes.has(line.slope)
+    and line.is_under(@ceilings)
+    and turned(line).is_under(@floors)
+}
+
+// Whether messages have gone both ways. Until then, the lines can be as high or as low as they
+// like.
+pub spec fn Fit.is_two_way(self) -> Bool { not @ceilings.is_empty() and not @floors.is_empty() }
+
+pub spec fn is_at_least(line: Line, x: Int, y: Int) -> Bool { turned(line).is_at_most(-x, -y) }
+
+pub fn Fit.new() -> Fit {
+  claim every line: Line { result.allows(line) == any_speed.has(line.slope) }
+
+  Fit {}
+}
+
+// Takes in a message from x to y. Returns false, and changes nothing, if it rules out no line.
+pub fn Fit.add_outbound(edit self, sent: Sample, received: Sample) -> Bool {
+  claim every line: Line {
+    @allows(line) == ((old self).allows(line) and line.is_at_most(sent, received + 1))
+  }
+
+  claim if (old self).is_two_way() { @is_two_way() }
+
+  narrow(edit @slopes, edit @ceilings, edit @floors, Point { x: sent, y: received + 1 })
+}
+
+// The same, for a message from y to x.
+pub fn Fit.add_inbound(edit self, sent: Sample, received: Sample) -> Bool {
+  claim every line: Line {
+    @allows(line) == ((old self).allows(line) and is_at_least(line, received + 1, sent))
+  }
+
+  claim if (old self).is_two_way() { @is_two_way() }
+
+  narrow(edit @slopes, edit @floors, edit @ceilings, Point { x: received + 1, y: sent }.turned())
+}
+
+spec fn is_between(line: Line, slopes: Slopes?, near: [Point], far: [Point]) -> Bool {
+  slopes is some(range)
+    and range.has(line.slope)
+    and line.is_under(near)
+    and turned(line).is_under(far)
+}
+
+// Adds `point` to `near`, which is the ceilings or the floors. `far` is the other.
+fn narrow(
+  edit slopes: Slopes?,
+  edit near: List<Point>,
+  edit far: List<Point>,
+  point: Point,
+) -> Bool {
+  proved require if slopes is some(range) { has_room(range, near, far) }
+  claim if slopes is some(range) { has_room(range, near, far) }
+  claim every line: Line {
+    is_between(line, slopes, near, far)
+      == (is_between(line, old slopes, old near, old far) and line.lift <= lift(line.slope, point))
+  }
+
+  claim if not (old near).is_empty() { not near.is_empty() }
+  claim far.is_empty() == (old far).is_empty()
+
+  before = slopes else return false
+  if is_redundant(point, near, before) { return false }
+
+  slopes = slopes_under(far, before, point.turned())
+  after = slopes else return true
+  near.push(point)
+  prune(edit near, after)
+  prune(edit far, after)
+  true
+}
+
+// Whether `line` takes every position in the samples of `from` to one in the samples of `to`.
+pub spec fn maps_into(line: Line, from: Span, to: Span) -> Bool {
+  is_at_least(line, from.first, to.first) and line.is_at_most(from.last + 1, to.last + 1)
+}
+
+// The samples that y could be at while x is in `span`. It's none if the messages set no limit that
+// a Sample can hold, or contradict each other.
+pub fn Fit.translate(self, span: Span) -> Span? {
+  claim never panics
+
+  // It covers every line that's still possible.
+  claim every line: Line {
+    if result is some(found) and @allows(line) { maps_into(line, span, found) }
+  }
+
+  // No narrower span does.
+  claim every other: Span {
+    if @slopes is not none and @is_two_way() and @covers(span, other) {
+      result is some(found) and found.is_within(other)
+    }
+  }
+
+  claim if result is not none { @slopes is not none and @is_two_way() }
+
+  slopes = try @slopes
+  first = -(try highest(@floors, slopes, -span.first))
+  last = (try highest(@ceilings, slopes, span.last + 1)) - 1
+  proof answer_is_tight(self, slopes, span, first, last)
+  Span { first: try Sample.of(first), last: try Sample.of(last) }
+}
+
+pub spec fn Fit.covers(self, from: Span, to: Span) -> Bool {
+  every line: Line {
+    if @allows(line) { maps_into(line, from, to) }
+  }
+}
+
+// Whether this fit knows all that `earlier` did, and its messages don't contradict each other.
+pub spec fn Fit.refines(self, earlier: Fit) -> Bool {
+  @slopes is not none and (@is_two_way() or not earlier.is_two_way()) and every line: Line {
+    if @allows(line) { earlier.allows(line) }
+  }
+}
+
+// Knowing more about the counters, or about the position, never widens the answer.
+pub proof fn knowing_more_never_widens(earlier: Fit, later: Fit, wide: Span, narrow: Span) {
+  require later.refines(earlier), narrow.is_within(wide)
+  claim if earlier.translate(wide) is some(before) {
+    later.translate(narrow) is some(after) and after.is_within(before)
+  }
+
+  if earlier.translate(wide) is some(before) {
+    prove every line: Line {
+      if later.allows(line) { maps_into(line, narrow, before) }
+    } by {
+      scaling_keeps_order(wide.first, narrow.first, line.slope.rise)
+      scaling_keeps_order(narrow.last + 1, wide.last + 1, line.slope.rise)
+    }
+
+    prove later.covers(narrow, before)
+  }
+}

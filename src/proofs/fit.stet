@@ -1,0 +1,57 @@
+part of fit
+
+// The lines that reach furthest against the ceilings and the floors are lines that the fit allows.
+proof fn answer_is_tight(fit: Fit, slopes: Slopes, span: Span, first: Int, last: Int) {
+  require fit.slopes == slopes
+  require is_exceeded(fit.floors, slopes, -span.first, -first - 1)
+  require is_exceeded(fit.ceilings, slopes, span.last + 1, last)
+  require every line: Line {
+    if fit.allows(line) {
+      is_at_least(line, span.first, first) and line.is_at_most(span.last + 1, last + 1)
+    }
+  }
+
+  claim first <= last
+  claim every other: Span {
+    if fit.covers(span, other) { other.first <= first and last <= other.last }
+  }
+
+  prove any line: Line {
+    fit.allows(line) and not line.is_at_most(span.last + 1, last)
+  } by {
+    prove every slope: Ratio {
+      every pivot in fit.ceilings {
+        if slopes.has(slope) and through(pivot, slope).is_under(fit.ceilings) {
+          fit.allows(through(pivot, slope))
+        }
+      }
+    }
+  }
+
+  prove any line: Line {
+    fit.allows(line) and not is_at_least(line, span.first, first + 1)
+  } by {
+    prove every slope: Ratio {
+      every pivot in fit.floors {
+        if slopes.has(slope) and through(pivot, slope).is_under(fit.floors) {
+          fit.allows(turned(through(pivot, slope)))
+        }
+      }
+    }
+  }
+
+  prove every line: Line {
+    if fit.allows(line) { first <= last }
+  } by {
+    rising_line_keeps_order(line, span.first, first, span.last + 1, last + 1)
+  }
+}
+
+proof fn rising_line_keeps_order(line: Line, left: Int, low: Int, right: Int, high: Int) {
+  require line.slope.rise > 0, left < right
+  require is_at_least(line, left, low), line.is_at_most(right, high)
+  claim low < high
+
+  scaling_keeps_order(left, right, line.slope.rise)
+  scaling_keeps_order(low, high, line.slope.run)
+}
