@@ -1,0 +1,54 @@
+// All that one node knows about how the studio's counters relate.
+import ./counters { Counter, Trip, World, true_lines_obey }
+import ./fit { Fit }
+
+pub data Pair { from: Counter, to: Counter }
+
+// A trip goes into two fits, one for translating in each direction.
+pub type Atlas { pub readonly fits: Map<Pair, Fit> = Map() }
+  // A machine's counter is never fitted against itself from another run.
+  claim every pair, _ in @fits { pair.from.machine != pair.to.machine }
+
+pub fn Atlas.new() -> Atlas {
+  claim result.fits.is_empty()
+
+  Atlas {}
+}
+
+// Whether every fit still allows the true line.
+pub spec fn Atlas.is_true_of(self, world: World) -> Bool {
+  every pair, fit in @fits { fit.allows(world.relation(pair.from, pair.to)) }
+}
+
+// Whether this atlas knows all that `earlier` did.
+pub spec fn Atlas.refines(self, earlier: Atlas) -> Bool {
+  every pair, before in earlier.fits { @fits.get(pair) is some(after) and after.refines(before) }
+}
+
+// Takes in a trip, and returns whether it ruled out any line.
+pub fn Atlas.learn(edit self, trip: Trip) -> Bool {
+  // A valid trip never rules out the truth, and nothing is forgotten.
+  claim every world: World {
+    if (old self).is_true_of(world) and world.permits(trip) {
+      @is_true_of(world) and @refines(old self)
+    }
+  } by {
+    true_lines_obey(world, trip)
+  }
+
+  // A reading only affects the fits of the very run that it was taken in.
+  claim every pair: Pair {
+    pair == Pair { from: trip.sent.counter, to: trip.received.counter }
+      or pair == Pair { from: trip.received.counter, to: trip.sent.counter }
+      or @fits.get(pair) == (old self).fits.get(pair)
+  }
+
+  Trip { sent, received } = trip
+  forward = Pair { from: sent.counter, to: received.counter }
+  backward = Pair { from: received.counter, to: sent.counter }
+  narrowed_forward =
+    @fits.get_or_insert(forward, Fit.new()).add_outbound(sent.sample, received.sample)
+  narrowed_backward =
+    @fits.get_or_insert(backward, Fit.new()).add_inbound(sent.sample, received.sample)
+  narrowed_forward or narrowed_backward
+}

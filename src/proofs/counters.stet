@@ -1,0 +1,116 @@
+part of counters
+
+// The true line between two counters obeys every trip between them, in both directions.
+pub proof fn true_lines_obey(world: World, trip: Trip) {
+  spec forward = world.relation(trip.sent.counter, trip.received.counter)
+  spec backward = world.relation(trip.received.counter, trip.sent.counter)
+
+  require world.permits(trip)
+
+  claim any_speed.has(forward.slope) and any_speed.has(backward.slope)
+  claim forward.is_at_most(trip.sent.sample, trip.received.sample + 1)
+  claim is_at_least(backward, trip.received.sample + 1, trip.sent.sample)
+
+  prove every sending: Instant {
+    every arrival: Instant {
+      if sending.ticks <= arrival.ticks
+          and world.shows(trip.sent, sending)
+          and world.shows(trip.received, arrival) {
+        forward.is_at_most(trip.sent.sample, trip.received.sample + 1)
+          and is_at_least(backward, trip.received.sample + 1, trip.sent.sample)
+      }
+    }
+  } by {
+    spec receiver = world.motion(trip.received.counter).line
+    scaling_keeps_order(sending.ticks, arrival.ticks, receiver.slope.rise)
+    prove lead(world, trip.sent.counter, sending, trip.sent.sample) >= 0
+    prove lead(world, trip.received.counter, arrival, trip.received.sample + 1) < 0
+    prove lead(world, trip.received.counter, sending, trip.received.sample + 1) < 0
+    relation_compares(
+      world,
+      trip.sent.counter,
+      trip.received.counter,
+      sending,
+      trip.sent.sample,
+      trip.received.sample + 1,
+    )
+    relation_compares(
+      world,
+      trip.received.counter,
+      trip.sent.counter,
+      sending,
+      trip.received.sample + 1,
+      trip.sent.sample,
+    )
+  }
+}
+
+// A span that covers the true line carries the truth from one counter to the other.
+pub proof fn truth_is_carried(
+  world: World,
+  instant: Instant,
+  from: Counter,
+  to: Counter,
+  source: Span,
+  target: Span,
+) {
+  require world.is_in(from, source, instant), maps_into(world.relation(from, to), source, target)
+  claim world.is_in(to, target, instant)
+
+  prove lead(world, from, instant, source.first) >= 0
+    and lead(world, from, instant, source.last + 1) < 0
+
+  relation_compares(world, from, to, instant, source.first, target.first)
+  relation_compares(world, from, to, instant, source.last + 1, target.last + 1)
+}
+
+// Two true spans share the true sample.
+pub proof fn true_spans_overlap(
+  world: World,
+  instant: Instant,
+  counter: Counter,
+  a: Span,
+  b: Span,
+) {
+  require world.is_in(counter, a, instant), world.is_in(counter, b, instant)
+  claim a.first <= b.last and b.first <= a.last
+  claim world.is_in(
+    counter,
+    Span { first: max(a.first, b.first), last: min(a.last, b.last) },
+    instant,
+  )
+
+  scaling_keeps_order(a.first, b.last + 1, world.motion(counter).line.slope.run)
+  scaling_keeps_order(b.first, a.last + 1, world.motion(counter).line.slope.run)
+}
+
+// How far a counter is past a position, in its line's own units.
+spec fn lead(world: World, counter: Counter, instant: Instant, position: Int) -> Int {
+  line = world.motion(counter).line
+  line.slope.rise * instant.ticks + line.lift - line.slope.run * position
+}
+
+proof fn relation_compares(
+  world: World,
+  from: Counter,
+  to: Counter,
+  instant: Instant,
+  x: Int,
+  y: Int,
+) {
+  spec line = world.relation(from, to)
+  spec x_lead = lead(world, from, instant, x)
+  spec y_lead = lead(world, to, instant, y)
+  claim if x_lead >= 0 and y_lead < 0 { line.is_at_most(x, y) and not is_at_least(line, x, y) }
+  claim if x_lead < 0 and y_lead >= 0 { is_at_least(line, x, y) and not line.is_at_most(x, y) }
+
+  spec x_speed = world.motion(from).line.slope.rise
+  spec y_speed = world.motion(to).line.slope.rise
+  prove line.slope.rise * x + line.lift - line.slope.run * y
+      == y_lead * x_speed - x_lead * y_speed by {
+    unfold world.relation(from, to)
+  }
+
+  scaling_keeps_order(y_lead, 0, x_speed)
+  scaling_keeps_order(x_lead, 0, y_speed)
+}
