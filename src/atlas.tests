@@ -1,24 +1,9 @@
-import ./counters { Reading }
 import ./fit { Sample, Span }
+import ./helpers { link, trip }
 
 const desk = Counter { machine: 0, run: 1 }
 const booth = Counter { machine: 1, run: 1 }
 const booth_again = Counter { machine: 1, run: 2 }
-
-fn trip(from: Counter, sent: Sample, to: Counter, received: Sample) -> Trip {
-  Trip {
-    sent: Reading { counter: from, sample: sent },
-    received: Reading { counter: to, sample: received },
-  }
-}
-
-// Two round trips 48,000 samples apart, in which each message takes `delay` samples.
-fn Atlas.link(edit self, from: Counter, to: Counter, offset: Int, delay: Int) {
-  for at in [0, 48_000] {
-    _ = @learn(trip(from, at, to, at + offset + delay))
-    _ = @learn(trip(to, at + offset + delay, from, at + 2 * delay))
-  }
-}
 
 fn Atlas.step(self, from: Counter, sample: Sample, to: Counter) -> Span? {
   (try @fits.get(Pair { from, to })).translate(Span { first: sample, last: sample })
@@ -26,7 +11,7 @@ fn Atlas.step(self, from: Counter, sample: Sample, to: Counter) -> Span? {
 
 test "trips relate two counters in both directions" {
   var atlas = Atlas.new()
-  atlas.link(desk, booth, offset: 1000, delay: 10)
+  link(edit atlas, desk, booth, offset: 1000, delay: 10)
   expect atlas.step(desk, 24_000, booth) == Span { first: 24_989, last: 25_011 }
   expect atlas.step(booth, 25_000, desk) == Span { first: 23_989, last: 24_011 }
   expect not atlas.learn(trip(desk, 0, booth, 1010))
@@ -41,8 +26,8 @@ test "a round trip across a reset isn't fitted as one" {
 
 test "each run of a machine has its own offset" {
   var atlas = Atlas.new()
-  atlas.link(desk, booth, offset: 1000, delay: 10)
-  atlas.link(desk, booth_again, offset: 0, delay: 10)
+  link(edit atlas, desk, booth, offset: 1000, delay: 10)
+  link(edit atlas, desk, booth_again, offset: 0, delay: 10)
   expect atlas.step(desk, 24_000, booth) == Span { first: 24_989, last: 25_011 }
   expect atlas.step(desk, 24_000, booth_again) == Span { first: 23_989, last: 24_011 }
 }

@@ -16,6 +16,13 @@ pub data Span { first: Sample, last: Sample } where first <= last
 
 pub fn Span.is_within(self, other: Span) -> Bool { other.first <= @first and @last <= other.last }
 
+// The samples that are in both spans, if there are any.
+pub fn Span.overlap(self, other: Span) -> Span? {
+  first = max(@first, other.first)
+  last = min(@last, other.last)
+  if first <= last { Span { first, last } } else { none }
+}
+
 // Nothing is assumed about speeds, except that counters go forward and none is absurdly fast.
 pub const any_speed = Slopes {
   low: Slope { rise: 1, run: 1 << 32 },

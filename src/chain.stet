@@ -1,0 +1,159 @@
+// Carries a position from fit to fit, to reach counters that are several links away.
+import ./atlas { Atlas, Pair }
+import ./counters { Counter, Instant, Reading, World, true_spans_overlap, truth_is_carried }
+import ./fit { Fit, Span, knowing_more_never_widens }
+
+// The samples that each counter could have been at, at one instant. A counter that isn't listed
+// could have been anywhere.
+pub type Spans = Map<Counter, Span>
+
+pub spec fn are_true(spans: Spans, world: World, instant: Instant) -> Bool {
+  every counter, span in spans { world.is_in(counter, span, instant) }
+}
+
+spec fn confines(spans: Spans, counter: Counter, limit: Span) -> Bool {
+  spans.get(counter) is some(span) and span.is_within(limit)
+}
+
+// Whether `narrow` lists every counter that `wide` does, with no wider a span.
+pub spec fn are_within(narrow: Spans, wide: Spans) -> Bool {
+  every counter, span in wide { confines(narrow, counter, span) }
+}
+
+// Whether this fit has nothing to add to the spans.
+spec fn is_used_up(pair: Pair, fit: Fit, spans: Spans) -> Bool {
+  if spans.get(pair.from) is some(source) and fit.translate(source) is some(target) {
+    confines(spans, pair.to, target)
+  }
+}
+
+// Whether the spans hold all that follows from the reading, by any route.
+spec fn are_settled(spans: Spans, atlas: Atlas, origin: Reading) -> Bool {
+  confines(spans, origin.counter, Span { first: origin.sample, last: origin.sample })
+    and every pair, fit in atlas.fits { is_used_up(pair, fit, spans) }
+}
+
+// Whether the spans hold nothing that doesn't follow from the reading.
+spec fn are_justified(spans: Spans, atlas: Atlas, origin: Reading) -> Bool {
+  is_true = every world: World {
+    every instant: Instant {
+      if atlas.is_true_of(world) and world.shows(origin, instant) {
+        are_true(spans, world, instant)
+      }
+    }
+  }
+
+  is_true and every other: Spans {
+    if are_settled(other, atlas, origin) { are_within(other, spans) }
+  }
+}
+
+// Finds where each counter was when `origin` was read. It's none if two routes disagree, which
+// steady clocks can't cause.
+//
+// The answer is the overlap of every route's. Picking one route, such as the shortest, would let a
+// new exchange switch to a worse one.
+pub fn locate(atlas: Atlas, origin: Reading) -> Spans? {
+  // The true position is in every span.
+  claim every world: World {
+    every instant: Instant {
+      if atlas.is_true_of(world) and world.shows(origin, instant) {
+        result is some(spans) and are_true(spans, world, instant)
+      }
+    }
+  }
+
+  // Every route has been used, and nothing else has.
+  claim if result is some(spans) { are_settled(spans, atlas, origin) }
+  claim every other: Spans {
+    if are_settled(other, atlas, origin) { result is some(spans) and are_within(other, spans) }
+  }
+
+  var spans = Spans(), is_settled = false
+  spans[origin.counter] = Span { first: origin.sample, last: origin.sample }
+  while not is_settled {
+    invariant confines(spans, origin.counter, Span { first: origin.sample, last: origin.sample })
+    invariant if is_settled { are_settled(spans, atlas, origin) }
+    invariant are_justified(spans, atlas, origin)
+
+    is_settled = true
+    for pair, fit in atlas.fits {
+      invariant confines(spans, origin.counter, Span { first: origin.sample, last: origin.sample })
+      invariant if is_settled {
+        every done, its_fit in atlas.fits { _rest.has(done) or is_used_up(done, its_fit, spans) }
+      }
+
+      invariant are_justified(spans, atlas, origin)
+
+      match carry(edit spans, pair, fit) {
+        :unchanged => {}
+        :narrowed => is_settled = false
+        :disagreed => return none
+      }
+    }
+  }
+
+  spans
+}
+
+type Progress = unchanged | narrowed | disagreed
+
+// Narrows the span at one end of a fit by the span at its other end.
+fn carry(edit spans: Spans, pair: Pair, fit: Fit) -> Progress {
+  claim are_within(spans, old spans)
+  claim if result is :unchanged { identical(spans, old spans) and is_used_up(pair, fit, spans) }
+  claim every world: World {
+    every instant: Instant {
+      if fit.allows(world.relation(pair.from, pair.to)) and are_true(old spans, world, instant) {
+        result is not :disagreed and are_true(spans, world, instant)
+      }
+    }
+  } by {
+    if (old spans).get(pair.from) is some(source) and fit.translate(source) is some(target) {
+      truth_is_carried(world, instant, pair.from, pair.to, source, target)
+      if (old spans).get(pair.to) is some(known) {
+        true_spans_overlap(world, instant, pair.to, known, target)
+      }
+    }
+  }
+
+  claim every other: Spans {
+    if is_used_up(pair, fit, other) and are_within(other, old spans) {
+      result is not :disagreed and are_within(other, spans)
+    }
+  } by {
+    if (old spans).get(pair.from) is some(wide)
+        and fit.translate(wide) is not none
+        and other.get(pair.from) is some(narrow) {
+      knowing_more_never_widens(fit, fit, wide, narrow)
+    }
+  }
+
+  source = spans.get(pair.from) else return :unchanged
+  var target = fit.translate(source) else return :unchanged
+  if spans.get(pair.to) is some(known) {
+    if known.is_within(target) { return :unchanged }
+    target = known.overlap(target) else return :disagreed
+  }
+
+  spans[pair.to] = target
+  :narrowed
+}
+
+// Learning more never widens a span or loses one, however many links away its counter is.
+pub proof fn chains_never_widen(earlier: Atlas, later: Atlas, origin: Reading) {
+  require later.refines(earlier)
+  claim if locate(later, origin) is some(after) {
+    locate(earlier, origin) is some(before) and are_within(after, before)
+  }
+
+  if locate(later, origin) is some(after) {
+    prove every pair, fit in earlier.fits { is_used_up(pair, fit, after) } by {
+      if after.get(pair.from) is some(source) {
+        knowing_more_never_widens(fit, later.fits[pair], source, source)
+      }
+    }
+
+    prove are_settled(after, earlier, origin)
+  }
+}

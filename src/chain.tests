@@ -1,0 +1,47 @@
+import ./helpers { link }
+
+const desk = Counter { machine: 0, run: 1 }
+const booth = Counter { machine: 1, run: 1 }
+const stage = Counter { machine: 2, run: 1 }
+const marker = Reading { counter: desk, sample: 24_000 }
+
+fn span_on(atlas: Atlas, counter: Counter) -> Span? { (try locate(atlas, marker)).get(counter) }
+
+test "a marker is exact on its own counter, and unknown on one that nothing reaches" {
+  var atlas = Atlas.new()
+  link(edit atlas, booth, stage, offset: 0, delay: 10)
+  expect locate(atlas, marker) == Map.of_pairs([(desk, Span { first: 24_000, last: 24_000 })])
+}
+
+test "offsets and errors add up along a chain, whichever link was learned first" {
+  var atlas = Atlas.new()
+  link(edit atlas, booth, stage, offset: 500, delay: 20)
+  link(edit atlas, desk, booth, offset: 1000, delay: 10)
+  expect span_on(atlas, stage) == Span { first: 25_468, last: 25_532 }
+}
+
+test "a slow shortcut doesn't widen the range, and a quick one narrows it" {
+  var atlas = Atlas.new()
+  link(edit atlas, desk, booth, offset: 1000, delay: 10)
+  link(edit atlas, booth, stage, offset: 500, delay: 20)
+  link(edit atlas, desk, stage, offset: 1500, delay: 900)
+  expect span_on(atlas, stage) == Span { first: 25_468, last: 25_532 }
+  link(edit atlas, desk, stage, offset: 1500, delay: 2)
+  expect span_on(atlas, stage) == Span { first: 25_497, last: 25_503 }
+}
+
+test "two routes can each set one end of the range" {
+  var atlas = Atlas.new()
+  link(edit atlas, desk, booth, offset: 1000, delay: 10)
+  link(edit atlas, booth, stage, offset: 500, delay: 20)
+  link(edit atlas, desk, stage, offset: 1540, delay: 30)
+  expect span_on(atlas, stage) == Span { first: 25_509, last: 25_532 }
+}
+
+test "routes that disagree give no answer" {
+  var atlas = Atlas.new()
+  link(edit atlas, desk, booth, offset: 1000, delay: 10)
+  link(edit atlas, booth, stage, offset: 500, delay: 20)
+  link(edit atlas, desk, stage, offset: 9000, delay: 10)
+  expect locate(atlas, marker) is none
+}
