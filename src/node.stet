@@ -1,0 +1,128 @@
+// The rules that each workstation follows. A node sees only its own counter and its messages.
+//
+// It pings its neighbors now and then, and answers their pings. Each message that arrives is a
+// trip. A trip that rules out a line is news, and news is passed on until every node has it, so
+// any node can translate a position to any machine. Messages may be lost, repeated or reordered.
+import ./atlas { Atlas }
+import ./counters { Counter, Reading, Trip, World }
+import ./fit { Sample }
+
+pub type Kind = ping | reply
+
+pub data Message {
+  kind: Kind,
+  sent: Reading,
+  news: List<Trip>,  // the end of the sender's log, from where the receiver last acknowledged
+  log_size: Size,    // the size of the sender's log
+  heard: Size,       // how much of the receiver's log the sender has
+}
+
+data Neighbor {
+  acknowledged: Size = 0,  // how much of our log it's known to have
+  heard: Size = 0,         // how much of its log we have
+}
+
+// All of this is saved with the recordings, so it survives a restart.
+pub type Node {
+  pub readonly counter: Counter,
+  pub readonly atlas: Atlas,
+  log: List<Trip> = [],  // the trips that were news, in the order that they came
+  neighbors: Map<Size, Neighbor> = Map(),
+}
+
+pub spec fn Message.is_true_of(self, world: World) -> Bool {
+  every trip in @news { world.permits(trip) }
+}
+
+// Whether the message's news is true, and so is its own trip.
+pub spec fn Message.is_valid(self, world: World, received: Reading) -> Bool {
+  @is_true_of(world)
+    and @sent.counter.machine != received.counter.machine
+    and world.permits(Trip { sent: @sent, received })
+}
+
+pub spec fn Node.is_true_of(self, world: World) -> Bool {
+  @atlas.is_true_of(world) and every trip in @log { world.permits(trip) }
+}
+
+pub fn Node.new(machine: Size) -> Node {
+  claim every world: World { result.is_true_of(world) }
+
+  Node { counter: Counter { machine, run: 1 }, atlas: Atlas.new() }
+}
+
+// The counter was reset, so from now on its readings belong to a counter that's never been used.
+pub fn Node.restart(edit self) {
+  claim @counter.machine == (old self).counter.machine and @counter.run > (old self).counter.run
+  claim identical(self, Node { ..old self, counter: @counter })
+
+  @counter.run += 1
+}
+
+pub fn Node.reading(self, sample: Sample) -> Reading { Reading { counter: @counter, sample } }
+
+// Starts an exchange with a neighbor. `now` is this node's counter as the message leaves.
+pub fn Node.ping(self, machine: Size, now: Sample) -> Message {
+  claim result.sent == Reading { counter: @counter, sample: now }
+  claim every world: World {
+    if @is_true_of(world) { result.is_true_of(world) }
+  }
+
+  @message(:ping, machine, now)
+}
+
+// Takes in a message, and returns the reply if it was a ping. `now` is this node's counter.
+pub fn Node.receive(edit self, message: Message, now: Sample) -> Message? {
+  require message.sent.counter.machine != @counter.machine
+  claim @counter == (old self).counter
+  claim if result is some(reply) { reply.sent == Reading { counter: @counter, sample: now } }
+
+  // After a valid message, a node still believes and says only what's true, and knows no less.
+  claim every world: World {
+    if (old self).is_true_of(world) and message.is_valid(world, @reading(now)) {
+      @is_true_of(world)
+        and @atlas.refines((old self).atlas)
+        and if result is some(reply) { reply.is_true_of(world) }
+    }
+  }
+
+  @learn([Trip { sent: message.sent, received: @reading(now) }] + message.news)
+
+  sender = message.sent.counter.machine
+  edit neighbor = @neighbors.get_or_insert(sender, Neighbor {})
+  neighbor.heard = max(neighbor.heard, message.log_size)
+  neighbor.acknowledged = max(neighbor.acknowledged, message.heard)
+
+  if message.kind is :ping { @message(:reply, sender, now) } else { none }
+}
+
+fn Node.learn(edit self, trips: [Trip]) {
+  claim @counter == (old self).counter
+  claim every world: World {
+    if (old self).is_true_of(world) and every trip in trips { world.permits(trip) } {
+      @is_true_of(world) and @atlas.refines((old self).atlas)
+    }
+  }
+
+  for trip in trips {
+    invariant @counter == (old self).counter
+    invariant every world: World {
+      if (old self).is_true_of(world) and every each_trip in trips { world.permits(each_trip) } {
+        @is_true_of(world) and @atlas.refines((old self).atlas)
+      }
+    }
+
+    if @atlas.learn(trip) { @log.push(trip) }
+  }
+}
+
+fn Node.message(self, kind: Kind, machine: Size, now: Sample) -> Message {
+  neighbor = @neighbors.get(machine) else Neighbor {}
+  Message {
+    kind,
+    sent: @reading(now),
+    news: @log[neighbor.acknowledged..],
+    log_size: @log.size,
+    heard: neighbor.heard,
+  }
+}
