@@ -1,0 +1,64 @@
+const sample = """
+  marker take#2 --on booth --at 1m30s  # Lines can come in any order.
+  marker intro --on desk --at 5s
+  restart booth --at 2m
+  restart booth --at 1m --down 10s
+
+  # The studio
+  session 10m --interval 250ms
+  machine desk
+  machine booth --rate 44100 --drift -12.5 --start 3s
+  link desk booth --delay 1ms --return-delay 2ms --jitter 50us --loss 2.5
+  """
+
+test "every kind of line is read" {
+  out = Lane { from: 0, to: 1, delay: 1ms, jitter: 50us, loss: 2.5 }
+  booth_runs: List<Run> = [
+    Run { start: 3s, end: 1m },
+    Run { start: 70s, end: 2m },
+    Run { start: 2m },
+  ]
+
+  expect parse(sample) == Scenario {
+    length: 10m,
+    interval: 250ms,
+    machines: [
+      Machine { name: "desk", rate: 48_000, drift: 0, runs: [Run { start: 0s }] },
+      Machine { name: "booth", rate: 44_100, drift: -12.5, runs: booth_runs },
+    ],
+    links: [Link { out, back: Lane { ..out, from: 1, to: 0, delay: 2ms } }],
+    markers: [
+      Marker { name: "intro", machine: 0, time: 5s },
+      Marker { name: "take#2", machine: 1, time: 90s },
+    ],
+  }
+}
+
+fn mistake_in(line: Str) -> Text {
+  _ = parse("{sample}\n{line}") catch e { return "{e}" }
+  "none"
+}
+
+test mistake_in {
+  "session 1m"                   => "line 11: there's already a session line"
+  "machine desk"                 => "line 11: there's already a machine desk"
+  "machine late --start 11m"     => "line 11: 660s is after the session's end, at 600s"
+  "machine a --rate 0"           => "line 11: --rate must be 1 to 10000000"
+  "machine a --drift 500001"     => "line 11: --drift must be -500000 to 500000"
+  "machine a\u{1b}b"             => "line 11: NAME: has to be printable"
+  "link desk desk"               => "line 11: desk can't be linked to itself"
+  "link booth desk"              => "line 11: booth and desk are already linked"
+  "link desk stage"              => "line 11: there's no machine stage"
+  "restart booth --at 65s"       => "line 11: booth is off at 65s"
+  "restart booth --at 2401h"     => "line 11: --at: must be at most 100 days"
+  "marker m --on booth --at 2s"  => "line 11: booth is off at 2s"
+  "marker m --on desk --at 601s" => "line 11: 601s is after the session's end, at 600s"
+  "marker m --on desk"           => "line 11: --at is needed"
+  "marker m --on desk --at 10m"  => "none"
+  "mixer a"                      => "line 11: unknown command mixer"
+}
+
+test "a session line is needed, and its interval can't be zero" {
+  expect parse(each("", "machine desk")) fails Mistake { line: none, .. }
+  expect parse("session 1m --interval 0s") fails Mistake { line: 1, .. }
+}
