@@ -1,0 +1,54 @@
+import ./chain { locate }
+import ./counters { Counter }
+import ./fit { Span }
+import ./scenario { parse }
+
+fn played(text: Str, seed: Int = 1) -> Simulation {
+  var simulation = Simulation.new(parse(text), seed)
+  simulation.run_until(simulation.scenario.length)
+  simulation
+}
+
+fn Simulation.first_marker_on(self, machine: Size, run: Size) -> Span? {
+  origin = @placed[0].reading
+  (try locate(@nodes[origin.counter.machine].atlas, origin)).get(Counter { machine, run })
+}
+
+const pair = "session 100s\nmachine a\nmachine b --drift 100\nmarker m --on a --at 50s\n"
+
+test "each end pings once an interval, and each ping is answered" {
+  simulation = played("{pair}link a b --delay 0s")
+  expect simulation.sent == 400 and simulation.received == 400
+}
+
+test "a link that loses everything relates nothing" {
+  simulation = played("{pair}link a b --loss 100")
+  expect simulation.sent == 200 and simulation.received == 0
+  expect simulation.first_marker_on(1, run: 1) is none
+}
+
+test "a machine that's off neither sends nor receives" {
+  simulation = played("{pair}link a b --delay 0s\nrestart b --at 10s --down 20s")
+  expect simulation.sent == 400 - 3 * 20 and simulation.received == 400 - 4 * 20
+  expect simulation.nodes[1].counter == Counter { machine: 1, run: 2 }
+}
+
+test "a marker placed as its machine restarts is in the new run" {
+  expect played("{pair}restart a --at 50s").placed[0].reading
+    == Reading { counter: Counter { machine: 0, run: 2 }, sample: 0 }
+}
+
+test "the range is about as wide as the quickest round trip, and not the jitter" {
+  span = played("{pair}link a b --delay 1ms --jitter 5ms", each(1..4)).first_marker_on(1, run: 1)
+    else panic("they're linked")
+
+  // b is at 2,400,240, and 1 ms is 48 samples.
+  expect 2_400_240 - 60 <= span.first <= 2_400_240 - 48
+  expect 2_400_240 + 48 <= span.last <= 2_400_240 + 60
+}
+
+test "the seed decides the jitter" {
+  text = "{pair}link a b --jitter 500ms"
+  expect played(text, 1).first_marker_on(1, 1) == played(text, 1).first_marker_on(1, 1)
+  expect played(text, 1).first_marker_on(1, 1) != played(text, 2).first_marker_on(1, 1)
+}
