@@ -1,0 +1,45 @@
+fn between(first: Sample, last: Sample) -> Span { Span { first, last } }
+
+// The first run stopped at sample 1000, and the second is still going.
+fn in_two_runs(first: Span?, second: Span?) -> Placement {
+  place([
+    Recording { run: 1, stopped_at: 1000, span: first },
+    Recording { run: 2, stopped_at: none, span: second },
+  ])
+}
+
+fn surely(run: Size, span: Span) -> Placement {
+  Placement { candidates: [Candidate { run, span }], is_certain: true }
+}
+
+fn perhaps(candidates: [(Size, Span?)]) -> Placement {
+  Placement {
+    candidates: candidates.map(((run, span)) => Candidate { run, span }),
+    is_certain: false,
+  }
+}
+
+test "a span inside one recording rules out the others, even unknown ones" {
+  expect in_two_runs(between(0, 999), none) == surely(1, between(0, 999))
+  expect in_two_runs(none, between(0, 5000)) == surely(2, between(0, 5000))
+}
+
+test "a marker near a restart may be in either run" {
+  expect in_two_runs(between(990, 1010), between(-15, 5))
+    == perhaps([(1, between(990, 1000)), (2, between(0, 5))])
+}
+
+test "the machine may have stopped during its last sample" {
+  expect in_two_runs(between(990, 1000), none) == perhaps([(1, between(990, 1000)), (2, none)])
+}
+
+test "a marker between the runs, or before them, is in neither" {
+  expect in_two_runs(between(1001, 1010), between(-15, -1)) == perhaps([])
+  expect in_two_runs(between(-9, -1), none) == perhaps([])
+  expect place([]) == perhaps([])
+}
+
+test "a run that nothing reaches can't be ruled out" {
+  expect in_two_runs(none, none) == perhaps([(1, none), (2, none)])
+  expect in_two_runs(between(2000, 2010), none) == perhaps([(2, none)])
+}
