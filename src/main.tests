@@ -18,6 +18,11 @@ const session = """
 const whole_report = """
   After 60s: 234 messages sent, 232 received
 
+  Clocks
+  from  run  to     run  drift (ppm)         offset (samples)
+  desk    1  booth    1  -74.426 to +74.432  -96058 to -95942
+  desk    1  booth    2  -69.369 to +69.374  -1440150 to -1439850
+
   Marker early, placed on desk at 1s
   machine  true run  true sample  run  first   last  width
   desk            1        48000    1  48000  48000      1
@@ -55,6 +60,12 @@ test "--until leaves out the markers that haven't been placed yet" with scenario
     stdout = run_command("session.txt --until 12s").stdout
     expect stdout.starts_with("After 12s:") and stdout.contains("verse")
     expect not stdout.contains("glitch")
+  })
+}
+
+test "a link that has carried nothing has no drift or offset" with scenarios {
+  with_tool(() => {
+    expect run_command("session.txt --until 1s").stdout.contains("desk    -  booth    -  ?  ")
   })
 }
 

@@ -1,14 +1,45 @@
 // Writes what the nodes worked out, beside the truth that only the simulation knows.
 import unicode
 import ./findings { find }
+import ./fit { Span, any_speed }
 import ./placement { Placement }
 import ./simulation { Placed, Simulation }
+import ./speeds { drift_range }
 
 pub fn report(simulation: Simulation) -> Text {
   var text = "After {simulation.now}: {simulation.sent.with_noun("message", "messages")} sent, "
   text.add("{simulation.received.with_commas()} received\n")
+  if not simulation.scenario.links.is_empty() { text.add("\n{clock_table(simulation)}") }
   for placed in simulation.placed { text.add("\n{marker_table(simulation, placed)}") }
   text
+}
+
+fn clock_table(simulation: Simulation) -> Text {
+  var rows: List<List<Text>> = [["from", "run", "to", "run", "drift (ppm)", "offset (samples)"]]
+  for link in simulation.scenario.links {
+    rows.append(link_rows(simulation, link.out.from, link.out.to))
+  }
+
+  "Clocks\n{unicode.format_table(rows, [:left, :right, :left, :right])}"
+}
+
+// What one end of a link knows of the other's clock, with a row for each pair of their runs.
+fn link_rows(simulation: Simulation, from_index: Size, to_index: Size) -> List<List<Text>> {
+  from = simulation.scenario.machines[from_index]
+  to = simulation.scenario.machines[to_index]
+  fits = simulation.nodes[from_index].atlas.fits
+  pairs =
+    fits.keys().filter(pair => pair.from.machine == from_index and pair.to.machine == to_index)
+  if pairs.is_empty() { return [[from.name, "-", to.name, "-", "?", "?"]] }
+
+  pairs.sorted_by(pair => (pair.from.run, pair.to.run)).map(pair => {
+    fit = fits[pair]
+    runs: List<Text> = [from.name, "{pair.from.run}", to.name, "{pair.to.run}"]
+    slopes = fit.slopes else panic("simulated clocks are steady, so some line fits")
+    drift = if slopes == any_speed { "?" } else { drift_range(slopes, from.rate, to.rate) }
+    offset = fit.translate(Span { first: 0, last: 0 }).map(span => "{span.first} to {span.last}")
+    runs + [drift, offset else "?"]
+  })
 }
 
 fn marker_table(simulation: Simulation, placed: Placed) -> Text {
