@@ -1,6 +1,7 @@
 // All that one node knows about how the studio's counters relate.
+import ./ceilings { Line }
 import ./counters { Counter, Trip, World, true_lines_obey }
-import ./fit { Fit }
+import ./fit { Fit, is_at_least }
 
 pub data Pair { from: Counter, to: Counter }
 
@@ -35,6 +36,19 @@ pub fn Atlas.learn(edit self, trip: Trip) -> Bool {
   } by {
     true_lines_obey(world, trip)
   }
+
+  // The trip isn't ignored: each direction's fit now obeys it.
+  claim @fits.get(Pair { from: trip.sent.counter, to: trip.received.counter }) is some(fit)
+    and every line: Line {
+      if fit.allows(line) { line.is_at_most(trip.sent.sample, trip.received.sample + 1) }
+    }
+
+  claim @fits.get(Pair { from: trip.received.counter, to: trip.sent.counter }) is some(fit)
+    and every line: Line {
+      if fit.allows(line) {
+        is_at_least(line, trip.received.sample + 1, trip.sent.sample)
+      }
+    }
 
   // A reading only affects the fits of the very run that it was taken in.
   claim every pair: Pair {
