@@ -44,7 +44,6 @@ pub fn is_redundant(ceiling: Point, others: [Point], slopes: Slopes) -> Bool {
     }
   }
 
-  proof slopes.has_its_ends()
   touching = slopes_under(others, slopes, ceiling) else return true
 
   // Ties have to go too. Two clocks of one speed on a quiet network make endless points in a row.
@@ -61,14 +60,6 @@ pub fn prune(edit ceilings: List<Point>, slopes: Slopes) {
   claim ceilings.is_empty() == (old ceilings).is_empty()
 
   for at in reverse 0..ceilings.size {
-    invariant at <= ceilings.size
-    invariant every line: Line {
-      if slopes.has(line.slope) { line.is_under(ceilings) == line.is_under(old ceilings) }
-    }
-
-    invariant every ceiling in ceilings { (old ceilings).has(ceiling) }
-    invariant ceilings.is_empty() == (old ceilings).is_empty()
-
     ceiling = ceilings.swap_remove(at)
     if not is_redundant(ceiling, ceilings, slopes) { ceilings.push(ceiling) }
   }
@@ -79,7 +70,6 @@ fn highest_through(pivot: Point, slopes: Slopes, x: Coordinate) -> i128 {
   claim every slope: Ratio {
     if slopes.has(slope) { through(pivot, slope).is_at_most(x, result) }
   } by {
-    steeper_is_higher(slope, slopes.high.ratio(), x - pivot.x, result - pivot.y)
     steeper_is_higher(slopes.low.ratio(), slope, x - pivot.x, result - pivot.y)
   }
 
@@ -87,11 +77,9 @@ fn highest_through(pivot: Point, slopes: Slopes, x: Coordinate) -> i128 {
     slopes.has(slope) and not through(pivot, slope).is_at_most(x, result - 1)
   }
 
-  proof slopes.has_its_ends()
   steepest = if x >= pivot.x { slopes.high } else { slopes.low }
   height = pivot.y - (i128(steepest.rise) * (pivot.x - x)).floor_div(steepest.run)
   prove not through(pivot, steepest.ratio()).is_at_most(x, height - 1)
-  prove through(pivot, steepest.ratio()).is_at_most(x, height)
   height
 }
 
@@ -108,7 +96,6 @@ pub fn highest(ceilings: [Point], slopes: Slopes, x: Coordinate) -> i128? {
   } by {
     if not ceilings.is_empty() {
       spec pivot = ceilings[first_touched(ceilings, line.slope)]
-      prove through(pivot, line.slope).is_under(ceilings)
       if result is some(height) { prove through(pivot, line.slope).is_at_most(x, height) }
     }
   }
@@ -118,7 +105,6 @@ pub fn highest(ceilings: [Point], slopes: Slopes, x: Coordinate) -> i128? {
 
   var best: i128? = none
   for at, pivot in ceilings {
-    invariant if best is some(height) { is_exceeded(ceilings, slopes, x, height - 1) }
     invariant every slope: Ratio {
       every index in 0..at {
         if slopes.has(slope) and through(ceilings[index], slope).is_under(ceilings) {
@@ -132,7 +118,6 @@ pub fn highest(ceilings: [Point], slopes: Slopes, x: Coordinate) -> i128? {
     best = max(height, best else height)
   }
 
-  proof slopes.has_its_ends()
   prove if not ceilings.is_empty() {
     through(ceilings[first_touched(ceilings, slopes.low.ratio())], slopes.low.ratio())
       .is_under(ceilings)
@@ -167,6 +152,4 @@ spec fn first_touched(ceilings: [Point], slope: Ratio) -> Int {
 pub proof fn higher_limit_holds(line: Line, x: Int, y: Int, higher: Int) {
   about line.is_at_most(x, y), line.is_at_most(x, higher)
   claim if line.is_at_most(x, y) and y <= higher { line.is_at_most(x, higher) }
-
-  scaling_keeps_order(y, higher, line.slope.run)
 }

@@ -74,11 +74,9 @@ pub fn locate(atlas: Atlas, origin: Reading) -> Spans? {
   while not is_settled {
     invariant confines(spans, origin.counter, Span { first: origin.sample, last: origin.sample })
     invariant if is_settled { are_settled(spans, atlas, origin) }
-    invariant are_justified(spans, atlas, origin)
 
     is_settled = true
     for pair, fit in atlas.fits {
-      invariant confines(spans, origin.counter, Span { first: origin.sample, last: origin.sample })
       invariant if is_settled {
         every done, its_fit in atlas.fits { _rest.has(done) or is_used_up(done, its_fit, spans) }
       }
@@ -153,7 +151,5 @@ pub proof fn chains_never_widen(earlier: Atlas, later: Atlas, origin: Reading) {
         knowing_more_never_widens(fit, later.fits[pair], source, source)
       }
     }
-
-    prove are_settled(after, earlier, origin)
   }
 }

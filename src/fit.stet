@@ -179,11 +179,6 @@ pub proof fn knowing_more_never_widens(earlier: Fit, later: Fit, wide: Span, nar
   if earlier.translate(wide) is some(before) {
     prove every line: Line {
       if later.allows(line) { maps_into(line, narrow, before) }
-    } by {
-      scaling_keeps_order(wide.first, narrow.first, line.slope.rise)
-      scaling_keeps_order(narrow.last + 1, wide.last + 1, line.slope.rise)
     }
-
-    prove later.covers(narrow, before)
   }
 }

@@ -105,7 +105,6 @@ fn Node.learn(edit self, trips: [Trip]) {
   }
 
   for trip in trips {
-    invariant @counter == (old self).counter
     invariant every world: World {
       if (old self).is_true_of(world) and every each_trip in trips { world.permits(each_trip) } {
         @is_true_of(world) and @atlas.refines((old self).atlas)

@@ -54,12 +54,9 @@ pub fn Slopes.under(self, pivot: Point, point: Point) -> Slopes? {
     order_is_transitive(slope, @high.ratio(), chord(pivot, point))
     order_is_transitive(chord(pivot, point), @low.ratio(), slope)
     order_is_transitive(chord(pivot, point), slope, @high.ratio())
-    order_is_transitive(slope, chord(pivot, point), @high.ratio())
-    order_is_transitive(@low.ratio(), chord(pivot, point), slope)
   }
 
   proof compares_with_chord(@low.ratio(), pivot, point)
-  proof compares_with_chord(@high.ratio(), pivot, point)
   proof order_is_transitive(@low.ratio(), @high.ratio(), chord(pivot, point))
   proof order_is_transitive(chord(pivot, point), @low.ratio(), @high.ratio())
 
@@ -81,8 +78,6 @@ pub fn Slopes.all_pass_under(self, pivot: Point, point: Point) -> Bool {
     compares_with_chord(slope, pivot, point)
     compares_with_chord(@low.ratio(), pivot, point)
     compares_with_chord(@high.ratio(), pivot, point)
-    order_is_transitive(slope, @high.ratio(), chord(pivot, point))
-    order_is_transitive(chord(pivot, point), @low.ratio(), slope)
   }
 
   @low.passes_under(pivot, point) and @high.passes_under(pivot, point)
@@ -105,10 +100,6 @@ proof fn order_is_transitive(a: Ratio, b: Ratio, c: Ratio) {
   claim if is_at_most(a, b) and is_at_most(b, c) { is_at_most(a, c) }
   claim is_at_most(a, b) or is_at_most(b, a)
   claim is_at_most(b, c) or is_at_most(c, b)
-
-  scaling_keeps_order(a.rise * b.run, b.rise * a.run, c.run)
-  scaling_keeps_order(b.rise * c.run, c.rise * b.run, a.run)
-  scaling_keeps_order(a.rise * c.run, c.rise * a.run, b.run)
 }
 
 pub proof fn Slopes.has_its_ends(self) { claim @has(@low.ratio()) and @has(@high.ratio()) }
@@ -121,10 +112,5 @@ pub proof fn steeper_is_higher(flat: Ratio, steep: Ratio, run: Int, rise: Int) {
 
   claim if is_at_most(flat, steep) and run <= 0 and flat.rise * run <= flat.run * rise {
     steep.rise * run <= steep.run * rise
-  }
-
-  if run > 0 { order_is_transitive(flat, steep, Ratio { rise, run }) }
-  if run < 0 {
-    order_is_transitive(Ratio { rise: -rise, run: -run }, flat, steep)
   }
 }

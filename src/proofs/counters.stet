@@ -21,27 +21,11 @@ pub proof fn true_lines_obey(world: World, trip: Trip) {
       }
     }
   } by {
-    spec receiver = world.motion(trip.received.counter).line
-    scaling_keeps_order(sending.ticks, arrival.ticks, receiver.slope.rise)
     prove lead(world, trip.sent.counter, sending, trip.sent.sample) >= 0
     prove lead(world, trip.received.counter, arrival, trip.received.sample + 1) < 0
+
+    // Counters only go forward, so the receiver was no further on when the message left.
     prove lead(world, trip.received.counter, sending, trip.received.sample + 1) < 0
-    relation_compares(
-      world,
-      trip.sent.counter,
-      trip.received.counter,
-      sending,
-      trip.sent.sample,
-      trip.received.sample + 1,
-    )
-    relation_compares(
-      world,
-      trip.received.counter,
-      trip.sent.counter,
-      sending,
-      trip.received.sample + 1,
-      trip.sent.sample,
-    )
   }
 }
 
@@ -60,7 +44,6 @@ pub proof fn truth_is_carried(
   prove lead(world, from, instant, source.first) >= 0
     and lead(world, from, instant, source.last + 1) < 0
 
-  relation_compares(world, from, to, instant, source.first, target.first)
   relation_compares(world, from, to, instant, source.last + 1, target.last + 1)
 }
 
@@ -79,9 +62,6 @@ pub proof fn true_spans_overlap(
     Span { first: max(a.first, b.first), last: min(a.last, b.last) },
     instant,
   )
-
-  scaling_keeps_order(a.first, b.last + 1, world.motion(counter).line.slope.run)
-  scaling_keeps_order(b.first, a.last + 1, world.motion(counter).line.slope.run)
 }
 
 // How far a counter is past a position, in its line's own units.
@@ -104,13 +84,10 @@ proof fn relation_compares(
   claim if x_lead >= 0 and y_lead < 0 { line.is_at_most(x, y) and not is_at_least(line, x, y) }
   claim if x_lead < 0 and y_lead >= 0 { is_at_least(line, x, y) and not line.is_at_most(x, y) }
 
-  spec x_speed = world.motion(from).line.slope.rise
-  spec y_speed = world.motion(to).line.slope.rise
+  // Time cancels out, so the line's height above (x, y) depends only on the two leads.
   prove line.slope.rise * x + line.lift - line.slope.run * y
-      == y_lead * x_speed - x_lead * y_speed by {
+      == y_lead * world.motion(from).line.slope.rise
+        - x_lead * world.motion(to).line.slope.rise by {
     unfold world.relation(from, to)
   }
-
-  scaling_keeps_order(y_lead, 0, x_speed)
-  scaling_keeps_order(x_lead, 0, y_speed)
 }

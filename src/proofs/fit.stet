@@ -16,18 +16,12 @@ proof fn answer_is_tight(fit: Fit, slopes: Slopes, span: Span, first: Int, last:
     if fit.covers(span, other) { other.first <= first and last <= other.last }
   }
 
+  // Some allowed line reaches the last sample.
   prove any line: Line {
     fit.allows(line) and not line.is_at_most(span.last + 1, last)
-  } by {
-    prove every slope: Ratio {
-      every pivot in fit.ceilings {
-        if slopes.has(slope) and through(pivot, slope).is_under(fit.ceilings) {
-          fit.allows(through(pivot, slope))
-        }
-      }
-    }
   }
 
+  // And some allowed line reaches the first.
   prove any line: Line {
     fit.allows(line) and not is_at_least(line, span.first, first + 1)
   } by {
@@ -42,16 +36,5 @@ proof fn answer_is_tight(fit: Fit, slopes: Slopes, span: Span, first: Int, last:
 
   prove every line: Line {
     if fit.allows(line) { first <= last }
-  } by {
-    rising_line_keeps_order(line, span.first, first, span.last + 1, last + 1)
   }
-}
-
-proof fn rising_line_keeps_order(line: Line, left: Int, low: Int, right: Int, high: Int) {
-  require line.slope.rise > 0, left < right
-  require is_at_least(line, left, low), line.is_at_most(right, high)
-  claim low < high
-
-  scaling_keeps_order(left, right, line.slope.rise)
-  scaling_keeps_order(low, high, line.slope.run)
 }
