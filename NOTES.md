@@ -1,7 +1,14 @@
 # Notes
 
 ## Open questions
-None yet.
+- **What exactly is a marker's position?** It's taken to be the sample that a machine's counter
+  showed at the instant the marker was placed. The marker's own machine only knows that instant to
+  within a sample, so even a perfect link gives a range of a few samples.
+- **What does a restart lose?** Only the counter, which goes back to 0. A machine keeps its run
+  number, its markers and all that it has learned, as it keeps its recordings. A machine that forgot
+  its run number would need some other way to name its counters uniquely.
+- **May a chain pass through a run that wasn't recording at the time?** It may. Each fit still
+  holds the readings of just one run at each end, and extending a steady counter's line is sound.
 
 ## Rules that must always hold
 1. While clock speeds stay constant, the sample that a workstation was really recording when a
@@ -11,3 +18,21 @@ None yet.
 4. A range between two neighbors is no wider than their exchanges force it to be.
 5. When the exchanges don't bound a position, or contradict each other, I'm told so, and I'm never
    given a guess.
+
+## Other rules
+- A marker's ranges come from what its own machine has heard by the end. News that's still on its
+  way doesn't count.
+- A machine is on from the instant it starts, and off from the instant it stops. A marker placed at
+  a restart with no downtime is in the new run.
+- A restart keeps the machine's rate and drift.
+- A message that reaches a machine while it's off is lost. One that was sent before a restart and
+  arrives after it is used, for the runs in which it was sent and received.
+- A restart can add a row to an earlier marker, if the exchanges can't show which side of the
+  restart it was on. The rows that it already had don't widen.
+- A scenario is refused if it repeats a machine, a link or the session line, links a machine to
+  itself, has a marker or a restart on a machine that's off, or has a time after the session's end.
+  Markers may share a name. If a line repeats an option, the last one counts.
+- Markers are reported in order of time, and machines in the scenario's order.
+- A bound that's over 2^48 samples from the start of a run is reported as unknown.
+- Nodes don't recover from a change of speed, which the simulation never makes. Two counters whose
+  exchanges contradict each other are no longer related, and routes that disagree give no answer.
