@@ -76,4 +76,5 @@ that the nodes are given their counters' true readings. They're about calls that
 - That news reaches every node, despite lost, repeated and reordered messages.
 - That "not recording" and a row with no note are right, and that a run that's been ruled out stays
   out. Random studios are compared with the truth for these, and again for the first two rules above.
+- Matching a node's ranges with each machine's recordings (src/findings.stet).
 - Reading scenarios, the simulated counters and network, the drift in ppm, and printing the report.
