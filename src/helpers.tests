@@ -1,3 +1,4 @@
+import random { Rng }
 import ./atlas { Atlas }
 import ./counters { Counter, Reading, Trip }
 import ./fit { Sample }
@@ -16,3 +17,38 @@ pub fn link(edit atlas: Atlas, from: Counter, to: Counter, offset: Int, delay: I
     _ = atlas.learn(trip(to, at + offset + delay, from, at + 2 * delay))
   }
 }
+
+// A studio of up to five machines, with any links. Its times are coarse, so that they often tie.
+pub fn random_scenario(edit rng: Rng) -> Text {
+  count = rng.between(1, 5)
+  var text = "session 20s --interval {pick(edit rng, ["700ms", "1s", "3s", "15s"])}\n"
+  for machine in 0..count {
+    rate = pick(edit rng, ["1", "7", "44100", "48000", "48000", "192000", "10000000"])
+    drift = pick(edit rng, ["0", "0", "-37.251", "80", "0.001", "-500000", "500000"])
+    var on_since = rng.below(3)
+    text.add("machine m{machine} --rate {rate} --drift {drift} --start {on_since}s\n")
+    while on_since <= 20 {
+      stop = on_since + rng.below(25)
+      for near in [on_since * 1000, rng.between(on_since * 1000, stop * 1000), stop * 1000 - 1] {
+        if on_since * 1000 <= near < stop * 1000 and near <= 20_000 and rng.below(2) == 0 {
+          text.add("marker x --on m{machine} --at {near}ms\n")
+        }
+      }
+
+      down = rng.below(3)
+      if stop <= 20 { text.add("restart m{machine} --at {stop}s --down {down}s\n") }
+      on_since = stop + down
+    }
+
+    for other in 0..machine {
+      if rng.below(3) == 0 { continue }
+      times = List.filled_by(3, _ => pick(edit rng, ["0s", "0s", "30us", "2ms", "400ms", "4s"]))
+      text.add("link m{machine} m{other} --delay {times[0]} --return-delay {times[1]}")
+      text.add(" --jitter {times[2]} --loss {pick(edit rng, ["0", "0", "30", "90"])}\n")
+    }
+  }
+
+  text
+}
+
+fn pick(edit rng: Rng, choices: [Str]) -> Text { choices[rng.below(choices.size)] }

@@ -11,6 +11,12 @@ pub fn drift_range(slopes: Slopes, from_rate: Rate, to_rate: Rate) -> Text {
 }
 
 fn parts_per_billion(slope: Slope, from_rate: Rate, to_rate: Rate, rounding: Round) -> i128 {
+  // The slope is `actual / nominal` times the one that the rates would give.
+  spec actual = slope.rise * from_rate * 1_000_000_000
+  spec nominal = slope.run * to_rate
+  claim if rounding is :floor { 0 <= actual - (1_000_000_000 + result) * nominal < nominal }
+  claim if rounding is :ceiling { 0 <= (1_000_000_000 + result) * nominal - actual < nominal }
+
   scaled = i128(slope.rise) * from_rate * 1_000_000_000
   ratio = scaled.div_round(i128(slope.run) * to_rate, rounding) else panic("the divisor isn't 0")
   ratio - 1_000_000_000
