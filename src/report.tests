@@ -98,3 +98,87 @@ test "a link's rows are for its own two machines, in order of their runs" {
   expect clock_rows(report_until(scenario, 30s)).map(row => row[..4].join(" "))
     == ["a 1 b 1", "a 1 b 2", "a 2 b 1", "a 2 b 2", "b 1 c 1", "b 2 c 1"]
 }
+
+test "each printed row of a marker is true, whenever the session is stopped" (seed: Int) {
+  var rng = random.new(seed)
+  scenario = parse(random_scenario(edit rng))
+  until = rng.between(1, 20) * 1s
+  markers = scenario.markers.filter(marker => marker.time <= until)
+  printed = tables(report_until(scenario, until, seed), "Marker")
+  expect printed.size == markers.size
+  for at, marker in markers {
+    for machine in scenario.machines {
+      check_rows(printed[at].filter(row => row[0] == machine.name), machine, marker.time)
+    }
+  }
+}
+
+// Checks one machine's rows, for a marker that was placed at `time`.
+fn check_rows(rows: [List<Text>], machine: Machine, time: Duration) {
+  expect not rows.is_empty()
+  for row in rows {
+    if row[4] is not "?" | "-" { expect whole(row[6]) == whole(row[5]) - whole(row[4]) + 1 }
+  }
+
+  has_bare_row = rows.any(row => row.size == 7)
+  at = machine.runs.find_where(run => run.start <= time and time < (run.end else 1h)) else {
+    expect rows.all(row => row[1..3] == ["off", "-"]) and not has_bare_row
+    return
+  }
+
+  sample = true_sample(machine, at + 1, time)
+  expect rows.all(row => row[1..3] == ["{at + 1}", "{sample}"])
+  expect not has_bare_row or rows.size == 1
+  expect rows.any(row => {
+    row[3] == "{at + 1}" and (row[4] == "?" or whole(row[4]) <= sample <= whole(row[5]))
+  })
+}
+
+// The same random scenario up to `second`, with another future: a longer session, no more restarts
+// or markers, and a later start for each machine that's off.
+fn with_other_future(text: Str, second: Int) -> Text {
+  var lines = List<Text>()
+  for line in text.lines() {
+    lines.push(match line.words().list() {
+      ["session", ..] => line.replace("session 20s", "session 1m")
+      ["machine", .., start] if seconds(start) > second => "{line} --start 50s"
+      ["restart", _, _, at, ..] if seconds(at) > second => ""
+      ["restart", _, _, at, _, down] if seconds(at) + seconds(down) > second => "{line} --down 30s"
+      ["marker", .., at] if whole(at.trim_suffix("ms")) > second * 1000 => ""
+      else => line
+    })
+  }
+
+  lines.join("\n")
+}
+
+fn seconds(word: Str) -> Int { whole(word.trim_suffix("s")) }
+
+test "a report that stops early is the same whatever was going to happen next" (seed: Int) {
+  var rng = random.new(seed)
+  text = random_scenario(edit rng)
+  for second in [1, rng.between(2, 9), rng.between(10, 19)] {
+    expect report_until(parse(text), second * 1s, seed)
+      == report_until(parse(with_other_future(text, second)), second * 1s, seed)
+  }
+}
+
+test "a restart only shows in a report once it has happened" {
+  scenario = parse("""
+    session 20s
+    machine a
+    machine b
+    link a b --delay 400ms
+    marker m --on a --at 9.9s
+    restart b --at 10s --down 1s
+    """)
+
+  rows_of_b = [9999ms, 10s, 10999ms, 11s].map(time => {
+    tables(report_until(scenario, time), "Marker")[0][1..].map(row => row[3..].join(" "))
+  })
+
+  // The true sample is 475,200, and the first run stops at 480,000.
+  stopped = "1 455024 480000 24977 if this run was recording"
+  expect rows_of_b
+    == [["1 455024 500126 45103"], [stopped], [stopped], [stopped, "2 ? ? ? no exchanges bound it"]]
+}
