@@ -34,5 +34,6 @@
   Markers may share a name. If a line repeats an option, the last one counts.
 - Markers are reported in order of time, and machines in the scenario's order.
 - A bound that's over 2^48 samples from the start of a run is reported as unknown.
-- Nodes don't recover from a change of speed, which the simulation never makes. Two counters whose
-  exchanges contradict each other are no longer related, and routes that disagree give no answer.
+- Nodes don't recover from a change of speed, which the simulation never makes. If a marker reaches
+  a counter whose exchanges contradict each other, or two routes disagree, a node names those
+  counters and gives no range at all, since it can't tell which one was unsteady.

@@ -138,7 +138,7 @@ pub spec fn is_exceeded(ceilings: [Point], slopes: Slopes, x: Int, y: Int) -> Bo
 }
 
 // The position of the ceiling that a line touches first as it's raised.
-spec fn first_touched(ceilings: [Point], slope: Ratio) -> Int {
+pub spec fn first_touched(ceilings: [Point], slope: Ratio) -> Int {
   claim if not ceilings.is_empty() {
     0 <= result < ceilings.size and through(ceilings[result], slope).is_under(ceilings)
   }

@@ -7,6 +7,11 @@ import ./fit { Fit, Span, knowing_more_never_widens }
 // could have been anywhere.
 pub type Spans = Map<Counter, Span>
 
+// Why a position has no answer. Steady counters never cause one.
+pub type Contradiction =
+  | exchanges(Pair)  // no straight line fits the exchanges between these two counters
+  | routes(Counter)  // two routes to this counter have no sample in common
+
 pub spec fn are_true(spans: Spans, world: World, instant: Instant) -> Bool {
   every counter, span in spans { world.is_in(counter, span, instant) }
 }
@@ -20,10 +25,11 @@ pub spec fn are_within(narrow: Spans, wide: Spans) -> Bool {
   every counter, span in wide { confines(narrow, counter, span) }
 }
 
-// Whether this fit has nothing to add to the spans.
+// Whether this fit has nothing to add to the spans, and casts no doubt on them.
 spec fn is_used_up(pair: Pair, fit: Fit, spans: Spans) -> Bool {
-  if spans.get(pair.from) is some(source) and fit.translate(source) is some(target) {
-    confines(spans, pair.to, target)
+  if spans.get(pair.from) is some(source) {
+    not fit.is_contradicted()
+      and if fit.translate(source) is some(target) { confines(spans, pair.to, target) }
   }
 }
 
@@ -48,25 +54,35 @@ spec fn are_justified(spans: Spans, atlas: Atlas, origin: Reading) -> Bool {
   }
 }
 
-// Finds where each counter was when `origin` was read. It's none if two routes disagree, which
-// steady clocks can't cause.
+// Finds where each counter was when `origin` was read. It fails if it meets a Contradiction.
+// That doesn't show which counter was unsteady, so any span that it gave would be a guess.
 //
 // The answer is the overlap of every route's. Picking one route, such as the shortest, would let a
 // new exchange switch to a worse one.
-pub fn locate(atlas: Atlas, origin: Reading) -> Spans? {
+pub fn locate(atlas: Atlas, origin: Reading) -> Spans {
   // The true position is in every span.
   claim every world: World {
     every instant: Instant {
       if atlas.is_true_of(world) and world.shows(origin, instant) {
-        result is some(spans) and are_true(spans, world, instant)
+        succeeds and are_true(result, world, instant)
       }
     }
   }
 
   // Every route has been used, and nothing else has.
-  claim if result is some(spans) { are_settled(spans, atlas, origin) }
+  claim if succeeds { are_settled(result, atlas, origin) }
   claim every other: Spans {
-    if are_settled(other, atlas, origin) { result is some(spans) and are_within(other, spans) }
+    if are_settled(other, atlas, origin) { succeeds and are_within(other, result) }
+  }
+
+  // No span is given for a counter whose exchanges contradict each other, and none is blamed
+  // wrongly.
+  claim if succeeds {
+    every pair, fit in atlas.fits { not (result.has(pair.from) and fit.is_contradicted()) }
+  }
+
+  claim if fails Contradiction.exchanges(pair) {
+    atlas.fits.get(pair) is some(fit) and fit.is_contradicted()
   }
 
   var spans = Spans(), is_settled = false
@@ -86,7 +102,7 @@ pub fn locate(atlas: Atlas, origin: Reading) -> Spans? {
       match carry(edit spans, pair, fit) {
         :unchanged => {}
         :narrowed => is_settled = false
-        :disagreed => return none
+        :contradicted(why) => fail why
       }
     }
   }
@@ -94,16 +110,17 @@ pub fn locate(atlas: Atlas, origin: Reading) -> Spans? {
   spans
 }
 
-type Progress = unchanged | narrowed | disagreed
+type Progress = unchanged | narrowed | contradicted(Contradiction)
 
 // Narrows the span at one end of a fit by the span at its other end.
 fn carry(edit spans: Spans, pair: Pair, fit: Fit) -> Progress {
   claim are_within(spans, old spans)
+  claim if result is :contradicted(:exchanges(blamed)) { blamed == pair and fit.is_contradicted() }
   claim if result is :unchanged { identical(spans, old spans) and is_used_up(pair, fit, spans) }
   claim every world: World {
     every instant: Instant {
       if fit.allows(world.relation(pair.from, pair.to)) and are_true(old spans, world, instant) {
-        result is not :disagreed and are_true(spans, world, instant)
+        result is not :contradicted(_) and are_true(spans, world, instant)
       }
     }
   } by {
@@ -117,7 +134,7 @@ fn carry(edit spans: Spans, pair: Pair, fit: Fit) -> Progress {
 
   claim every other: Spans {
     if is_used_up(pair, fit, other) and are_within(other, old spans) {
-      result is not :disagreed and are_within(other, spans)
+      result is not :contradicted(_) and are_within(other, spans)
     }
   } by {
     if (old spans).get(pair.from) is some(wide)
@@ -128,10 +145,11 @@ fn carry(edit spans: Spans, pair: Pair, fit: Fit) -> Progress {
   }
 
   source = spans.get(pair.from) else return :unchanged
+  if fit.is_contradicted() { return :contradicted(:exchanges(pair)) }
   var target = fit.translate(source) else return :unchanged
   if spans.get(pair.to) is some(known) {
     if known.is_within(target) { return :unchanged }
-    target = known.overlap(target) else return :disagreed
+    target = known.overlap(target) else return :contradicted(:routes(pair.to))
   }
 
   spans[pair.to] = target
@@ -141,11 +159,9 @@ fn carry(edit spans: Spans, pair: Pair, fit: Fit) -> Progress {
 // Learning more never widens a span or loses one, however many links away its counter is.
 pub proof fn chains_never_widen(earlier: Atlas, later: Atlas, origin: Reading) {
   require later.refines(earlier)
-  claim if locate(later, origin) is some(after) {
-    locate(earlier, origin) is some(before) and are_within(after, before)
-  }
+  claim if locate(later, origin) returns after { are_within(after, locate(earlier, origin)) }
 
-  if locate(later, origin) is some(after) {
+  if locate(later, origin) returns after {
     prove every pair, fit in earlier.fits { is_used_up(pair, fit, after) } by {
       if after.get(pair.from) is some(source) {
         knowing_more_never_widens(fit, later.fits[pair], source, source)

@@ -1,11 +1,11 @@
-import ./helpers { link }
+import ./helpers { link, trip }
 
 const desk = Counter { machine: 0, run: 1 }
 const booth = Counter { machine: 1, run: 1 }
 const stage = Counter { machine: 2, run: 1 }
 const marker = Reading { counter: desk, sample: 24_000 }
 
-fn span_on(atlas: Atlas, counter: Counter) -> Span? { (try locate(atlas, marker)).get(counter) }
+fn span_on(atlas: Atlas, counter: Counter) -> Span? { locate(atlas, marker).get(counter) }
 
 test "a marker is exact on its own counter, and unknown on one that nothing reaches" {
   var atlas = Atlas.new()
@@ -43,5 +43,43 @@ test "routes that disagree give no answer" {
   link(edit atlas, desk, booth, offset: 1000, delay: 10)
   link(edit atlas, booth, stage, offset: 500, delay: 20)
   link(edit atlas, desk, stage, offset: 9000, delay: 10)
-  expect locate(atlas, marker) is none
+  expect locate(atlas, marker) fails Contradiction.routes(stage)
+}
+
+// After `link` with an offset of 1000, this message arrives 500 samples before it could have left.
+fn contradict(edit atlas: Atlas, from: Counter, to: Counter) {
+  _ = atlas.learn(trip(from, 96_000, to, 96_500))
+}
+
+test "exchanges that contradict each other aren't mistaken for too few" {
+  var atlas = Atlas.new()
+  _ = atlas.learn(trip(desk, 0, booth, 1010))
+  expect span_on(atlas, booth) is none
+
+  link(edit atlas, desk, booth, offset: 1000, delay: 10)
+  contradict(edit atlas, desk, booth)
+  expect locate(atlas, marker) fails Contradiction.exchanges(Pair { from: desk, to: booth })
+  expect locate(atlas, Reading { counter: booth, sample: 0 }) fails Contradiction.exchanges(Pair {
+    from: booth,
+    to: desk,
+  })
+}
+
+test "another route doesn't hide a contradiction" {
+  var atlas = Atlas.new()
+  link(edit atlas, desk, stage, offset: 500, delay: 10)
+  link(edit atlas, stage, booth, offset: 500, delay: 10)
+  link(edit atlas, desk, booth, offset: 1000, delay: 10)
+  contradict(edit atlas, desk, booth)
+  expect locate(atlas, marker) fails Contradiction.exchanges(Pair { from: desk, to: booth })
+}
+
+test "a contradiction between other machines only matters once the marker reaches one of them" {
+  var atlas = Atlas.new()
+  link(edit atlas, booth, stage, offset: 1000, delay: 10)
+  contradict(edit atlas, booth, stage)
+  expect locate(atlas, marker).keys() == [desk]
+
+  link(edit atlas, desk, stage, offset: 0, delay: 10)
+  expect locate(atlas, marker) fails Contradiction.exchanges(Pair { from: stage, to: booth })
 }

@@ -9,8 +9,9 @@ import ./simulation { Placed, Simulation }
 // Returns a Placement for each machine, in the scenario's order.
 pub fn find(simulation: Simulation, placed: Placed) -> List<Placement> {
   origin = placed.reading
-  spans = locate(simulation.nodes[origin.counter.machine].atlas, origin)
-    else panic("simulated clocks are steady, so all routes agree")
+  spans = locate(simulation.nodes[origin.counter.machine].atlas, origin) catch _ {
+    panic("simulated clocks are steady, so nothing contradicts")
+  }
 
   List.filled_by(simulation.nodes.size, machine => {
     if machine != origin.counter.machine { return place(recordings(simulation, machine, spans)) }

@@ -5,7 +5,9 @@
 // assumed about the network is that no message arrives before it's sent.
 part proofs/fit
 
-import ./ceilings { Line, highest, is_exceeded, is_redundant, prune, slopes_under, through }
+import ./ceilings {
+  Line, first_touched, highest, is_exceeded, is_redundant, prune, slopes_under, through,
+}
 import ./slopes { Point, Ratio, Slope, Slopes, lift }
 
 // A negative sample is one from before its counter started. 2^48 is 46 years at 192 kHz.
@@ -66,6 +68,14 @@ pub fn Fit.new() -> Fit {
   claim every line: Line { result.allows(line) == any_speed.has(line.slope) }
 
   Fit {}
+}
+
+// Whether no straight line fits the messages, so that one of the counters can't have been steady.
+pub fn Fit.is_contradicted(self) -> Bool {
+  claim result == not any line: Line { @allows(line) }
+
+  proof if @slopes is some(slopes) { some_line_fits(self, slopes) }
+  @slopes is none
 }
 
 // Takes in a message from x to y. Returns false, and changes nothing, if it rules out no line.

@@ -66,11 +66,7 @@ fn Candidate.obeys(self, limit: Limit) -> Bool {
   if limit.is_ceiling { excess <= 0 } else { excess >= 0 }
 }
 
-fn model_translation(limits: [Limit], span: Span) -> Span? {
-  if limits.all(limit => limit.is_ceiling) or limits.all(limit => not limit.is_ceiling) {
-    return none
-  }
-
+fn model_lines(limits: [Limit]) -> List<Candidate> {
   var lines = List<Candidate>()
   for a in limits {
     lines.push(Candidate { x: a.x, y: a.y, rise: 1, run: 1 << 32 })
@@ -82,7 +78,15 @@ fn model_translation(limits: [Limit], span: Span) -> Span? {
     }
   }
 
-  lines.retain(line => limits.all(limit => line.obeys(limit)))
+  lines.filter(line => limits.all(limit => line.obeys(limit)))
+}
+
+fn model_translation(limits: [Limit], span: Span) -> Span? {
+  if limits.all(limit => limit.is_ceiling) or limits.all(limit => not limit.is_ceiling) {
+    return none
+  }
+
+  lines = model_lines(limits)
   Span {
     first: try lines.map(line => line.scaled_height(span.first).floor_div(line.run)).min(),
     last: try lines.map(line => line.scaled_height(span.last + 1).ceil_div(line.run) - 1).max(),
@@ -109,6 +113,7 @@ test "a fit agrees with a search of every line" (messages: Messages, first: i16,
       limits.push(Limit { x: received + 1, y: sent, is_ceiling: false })
     }
 
+    expect fit.is_contradicted() == model_lines(limits).is_empty()
     expect fit.translate(span) == model_translation(limits, span)
   }
 }

@@ -1,4 +1,4 @@
-import ./chain { Spans, locate }
+import ./chain { Contradiction, Spans, locate }
 import ./fit { Span }
 
 // Three machines with fixed speeds, whose messages wait until a test delivers them.
@@ -56,10 +56,6 @@ fn Studio.spread_news(edit self) {
   }
 }
 
-fn answer(atlas: Atlas, reading: Reading) -> Spans {
-  locate(atlas, reading) else panic("the clocks are steady")
-}
-
 fn is_no_wider(narrow: Spans, wide: Spans) -> Bool {
   wide.all((counter, before) => narrow.get(counter) is some(after) and after.is_within(before))
 }
@@ -76,7 +72,7 @@ test "a node learns of a machine that it never talks to" {
   expect truth.sample == 9218
 
   // Two delays of 50 are 92 of the stage's samples each way, and rounding adds up to 2 a hop.
-  expect answer(studio.nodes[0].atlas, marker)[truth.counter] == Span { first: 9124, last: 9313 }
+  expect locate(studio.nodes[0].atlas, marker)[truth.counter] == Span { first: 9124, last: 9313 }
 }
 
 test "news is sent until it's acknowledged, and then no more" {
@@ -104,6 +100,24 @@ test "a ping from before a restart is filed under the run that sent it" {
       (Counter { machine: 0, run: 1 }, Counter { machine: 1, run: 1 }),
       (Counter { machine: 1, run: 1 }, Counter { machine: 0, run: 2 }),
     ]
+}
+
+test "every node hears of a counter that jumped" {
+  var studio = Studio {}
+  for time in [0, 10_000] {
+    studio.now = time
+    studio.spread_news()
+  }
+
+  studio.started[Int(Machine.stage)] -= 5000
+  studio.now = 11_000
+  for _ in 0..2 { studio.spread_news() }
+  for machine in Machine.all {
+    expect locate(
+      studio.nodes[Int(machine)].atlas,
+      studio.reading(machine),
+    ) fails Contradiction.exchanges(_)
+  }
 }
 
 type Step =
@@ -147,7 +161,7 @@ test "whatever the network does, ranges hold the truth and never widen" (steps: 
   for step in steps {
     studio.take_step(step, edit markers)
     for edit marker in markers {
-      spans = answer(studio.nodes[Int(marker.on)].atlas, marker.reading)
+      spans = locate(studio.nodes[Int(marker.on)].atlas, marker.reading)
       expect is_no_wider(spans, marker.last_answer)
       for truth in marker.truth {
         if spans.get(truth.counter) is some(span) { expect span.first <= truth.sample <= span.last }
@@ -166,7 +180,7 @@ test "once news has spread, each node knows all that the earlier trips showed" (
   studio.spread_news()
   for node in studio.nodes {
     for marker in markers {
-      expect is_no_wider(answer(node.atlas, marker.reading), answer(everything, marker.reading))
+      expect is_no_wider(locate(node.atlas, marker.reading), locate(everything, marker.reading))
     }
   }
 }

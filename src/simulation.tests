@@ -11,7 +11,7 @@ fn played(text: Str, seed: Int = 1) -> Simulation {
 
 fn Simulation.first_marker_on(self, machine: Size, run: Size) -> Span? {
   origin = @placed[0].reading
-  (try locate(@nodes[origin.counter.machine].atlas, origin)).get(Counter { machine, run })
+  locate(@nodes[origin.counter.machine].atlas, origin).get(Counter { machine, run })
 }
 
 const pair = "session 100s\nmachine a\nmachine b --drift 100\nmarker m --on a --at 50s\n"

@@ -38,3 +38,19 @@ proof fn answer_is_tight(fit: Fit, slopes: Slopes, span: Span, first: Int, last:
     if fit.allows(line) { first <= last }
   }
 }
+
+// The flattest slope has a line that rests against the ceilings, or else against the floors.
+proof fn some_line_fits(fit: Fit, slopes: Slopes) {
+  require fit.slopes == slopes
+  claim any line: Line { fit.allows(line) }
+
+  spec slope = slopes.low.ratio()
+  slopes.has_its_ends()
+  if not fit.ceilings.is_empty() {
+    prove fit.allows(through(fit.ceilings[first_touched(fit.ceilings, slope)], slope))
+  } else if not fit.floors.is_empty() {
+    prove fit.allows(turned(through(fit.floors[first_touched(fit.floors, slope)], slope)))
+  } else {
+    prove fit.allows(Line { slope, lift: 0 })
+  }
+}
