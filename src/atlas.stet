@@ -1,7 +1,7 @@
 // All that one node knows about how the studio's counters relate.
 import ./ceilings { Line }
 import ./counters { Counter, Trip, World, true_lines_obey }
-import ./fit { Fit, is_at_least }
+import ./fit { Fit, any_speed, is_at_least }
 
 pub data Pair { from: Counter, to: Counter }
 
@@ -26,6 +26,35 @@ pub spec fn Atlas.refines(self, earlier: Atlas) -> Bool {
   every pair, before in earlier.fits { @fits.get(pair) is some(after) and after.refines(before) }
 }
 
+// Whether this line between a pair of counters has the trip arrive no sooner than it was sent. A
+// trip between any other counters, even other runs of the same machines, says nothing about it.
+pub spec fn obeys(line: Line, pair: Pair, trip: Trip) -> Bool {
+  Trip { sent, received } = trip
+  if pair == Pair { from: sent.counter, to: received.counter } {
+    line.is_at_most(sent.sample, received.sample + 1)
+  } else if pair == Pair { from: received.counter, to: sent.counter } {
+    is_at_least(line, received.sample + 1, sent.sample)
+  } else {
+    true
+  }
+}
+
+// Whether the trips leave it possible that this line relates the pair.
+pub spec fn is_left_by(trips: [Trip], pair: Pair, line: Line) -> Bool {
+  any_speed.has(line.slope) and every trip in trips { obeys(line, pair, trip) }
+}
+
+pub spec fn Atlas.allows(self, pair: Pair, line: Line) -> Bool {
+  if @fits.get(pair) is some(fit) { fit.allows(line) } else { any_speed.has(line.slope) }
+}
+
+// Whether this atlas knows all that the trips show, and nothing more.
+pub spec fn Atlas.reflects(self, trips: [Trip]) -> Bool {
+  every pair: Pair {
+    every line: Line { @allows(pair, line) == is_left_by(trips, pair, line) }
+  }
+}
+
 // Takes in a trip, and returns whether it ruled out any line.
 pub fn Atlas.learn(edit self, trip: Trip) -> Bool {
   // A valid trip never rules out the truth, and nothing is forgotten.
@@ -37,18 +66,13 @@ pub fn Atlas.learn(edit self, trip: Trip) -> Bool {
     true_lines_obey(world, trip)
   }
 
-  // The trip isn't ignored: each direction's fit now obeys it.
-  claim @fits.get(Pair { from: trip.sent.counter, to: trip.received.counter }) is some(fit)
-    and every line: Line {
-      if fit.allows(line) { line.is_at_most(trip.sent.sample, trip.received.sample + 1) }
+  // It rules out just the lines that break the trip, and only returns false if there were none.
+  claim every pair: Pair {
+    every line: Line {
+      @allows(pair, line) == ((old self).allows(pair, line) and obeys(line, pair, trip))
+        and (result or @allows(pair, line) == (old self).allows(pair, line))
     }
-
-  claim @fits.get(Pair { from: trip.received.counter, to: trip.sent.counter }) is some(fit)
-    and every line: Line {
-      if fit.allows(line) {
-        is_at_least(line, trip.received.sample + 1, trip.sent.sample)
-      }
-    }
+  }
 
   // A reading only affects the fits of the very run that it was taken in.
   claim every pair: Pair {

@@ -85,6 +85,7 @@ pub fn Fit.add_outbound(edit self, sent: Sample, received: Sample) -> Bool {
   }
 
   claim if (old self).is_two_way() { @is_two_way() }
+  claim if not result { identical(self, old self) }
 
   narrow(edit @slopes, edit @ceilings, edit @floors, Point { x: sent, y: received + 1 })
 }
@@ -96,6 +97,7 @@ pub fn Fit.add_inbound(edit self, sent: Sample, received: Sample) -> Bool {
   }
 
   claim if (old self).is_two_way() { @is_two_way() }
+  claim if not result { identical(self, old self) }
 
   narrow(edit @slopes, edit @floors, edit @ceilings, Point { x: received + 1, y: sent }.turned())
 }
@@ -123,6 +125,7 @@ fn narrow(
 
   claim if not (old near).is_empty() { not near.is_empty() }
   claim far.is_empty() == (old far).is_empty()
+  claim if not result { slopes == old slopes and near == old near and far == old far }
 
   before = slopes else return false
   if is_redundant(point, near, before) { return false }

@@ -3,9 +3,11 @@
 // It pings its neighbors now and then, and answers their pings. Each message that arrives is a
 // trip. A trip that rules out a line is news, and news is passed on until every node has it, so
 // any node can translate a position to any machine. Messages may be lost, repeated or reordered.
-import ./atlas { Atlas }
+import ./atlas { Atlas, Pair, is_left_by }
+import ./ceilings { Line }
+import ./chain { locate }
 import ./counters { Counter, Reading, Trip, World }
-import ./fit { Sample }
+import ./fit { Fit, Sample, Span, limits_need_both_ways, maps_into }
 
 pub type Kind = ping | reply
 
@@ -28,7 +30,13 @@ pub type Node {
   pub readonly atlas: Atlas,
   log: List<Trip> = [],  // the trips that were news, in the order that they came
   neighbors: Map<Size, Neighbor> = Map(),
+  // Every trip that it has seen or been told of, whether or not it was news.
+  pub readonly history: ProofOnly<List<Trip>> = proof_only([]),
 }
+  // No trip is ignored, and none is fitted to runs that it wasn't read in.
+  claim @atlas.reflects(@history)
+  // The log, which is what it passes on, leaves out nothing that it knows.
+  claim @atlas.reflects(@log)
 
 pub spec fn Message.is_true_of(self, world: World) -> Bool {
   every trip in @news { world.permits(trip) }
@@ -45,7 +53,16 @@ pub spec fn Node.is_true_of(self, world: World) -> Bool {
   @atlas.is_true_of(world) and every trip in @log { world.permits(trip) }
 }
 
+// Whether the message has all of this node's log that `machine` hasn't acknowledged.
+pub spec fn Node.is_news_for(self, machine: Size, message: Message) -> Bool {
+  acknowledged = @neighbors.get(machine)?.acknowledged else 0
+  message.log_size == @log.size
+    and acknowledged <= @log.size
+    and message.news == @log[acknowledged..]
+}
+
 pub fn Node.new(machine: Size) -> Node {
+  claim result.counter == Counter { machine, run: 1 } and result.history.is_empty()
   claim every world: World { result.is_true_of(world) }
 
   Node { counter: Counter { machine, run: 1 }, atlas: Atlas.new() }
@@ -63,7 +80,8 @@ pub fn Node.reading(self, sample: Sample) -> Reading { Reading { counter: @count
 
 // Starts an exchange with a neighbor. `now` is this node's counter as the message leaves.
 pub fn Node.ping(self, machine: Size, now: Sample) -> Message {
-  claim result.sent == Reading { counter: @counter, sample: now }
+  claim result.kind is :ping and result.sent == Reading { counter: @counter, sample: now }
+  claim @is_news_for(machine, result)
   claim every world: World {
     if @is_true_of(world) { result.is_true_of(world) }
   }
@@ -75,7 +93,18 @@ pub fn Node.ping(self, machine: Size, now: Sample) -> Message {
 pub fn Node.receive(edit self, message: Message, now: Sample) -> Message? {
   require message.sent.counter.machine != @counter.machine
   claim @counter == (old self).counter
-  claim if result is some(reply) { reply.sent == Reading { counter: @counter, sample: now } }
+
+  // It takes in the message's own trip, and all of its news.
+  claim @history
+    == (old self).history + [Trip { sent: message.sent, received: @reading(now) }] + message.news
+
+  // Each ping is answered, and no reply is.
+  claim (result is not none) == (message.kind is :ping)
+  claim if result is some(reply) {
+    reply.kind is :reply
+      and reply.sent == Reading { counter: @counter, sample: now }
+      and @is_news_for(message.sent.counter.machine, reply)
+  }
 
   // After a valid message, a node still believes and says only what's true, and knows no less.
   claim every world: World {
@@ -97,14 +126,16 @@ pub fn Node.receive(edit self, message: Message, now: Sample) -> Message? {
 }
 
 fn Node.learn(edit self, trips: [Trip]) {
-  claim @counter == (old self).counter
+  claim @counter == (old self).counter and @history == (old self).history + trips
   claim every world: World {
     if (old self).is_true_of(world) and every trip in trips { world.permits(trip) } {
       @is_true_of(world) and @atlas.refines((old self).atlas)
     }
   }
 
-  for trip in trips {
+  for at, trip in trips {
+    invariant @history == (old self).history + trips[..at]
+    invariant @atlas.reflects(@history) and @atlas.reflects(@log)
     invariant every world: World {
       if (old self).is_true_of(world) and every each_trip in trips { world.permits(each_trip) } {
         @is_true_of(world) and @atlas.refines((old self).atlas)
@@ -112,6 +143,7 @@ fn Node.learn(edit self, trips: [Trip]) {
     }
 
     if @atlas.learn(trip) { @log.push(trip) }
+    @history = proof_only(@history + [trip])
   }
 }
 
@@ -123,5 +155,31 @@ fn Node.message(self, kind: Kind, machine: Size, now: Sample) -> Message {
     news: @log[neighbor.acknowledged..],
     log_size: @log.size,
     heard: neighbor.heard,
+  }
+}
+
+// A node's range on a neighbor is no wider than their exchanges force it to be. If every line that
+// its trips leave possible puts the position within `limit`, then so does the node.
+pub proof fn range_is_narrowest(node: Node, origin: Reading, neighbor: Counter, limit: Span) {
+  spec pair = Pair { from: origin.counter, to: neighbor }
+  spec position = Span { first: origin.sample, last: origin.sample }
+
+  require every line: Line {
+    if is_left_by(node.history, pair, line) { maps_into(line, position, limit) }
+  }
+
+  claim if locate(node.atlas, origin) returns spans {
+    spans.get(neighbor) is some(span) and span.is_within(limit)
+  }
+
+  if locate(node.atlas, origin) returns spans {
+    spec fit = node.atlas.fits.get(pair) else Fit.new()
+    prove every line: Line { fit.allows(line) == node.atlas.allows(pair, line) }
+    prove fit.covers(position, limit)
+    prove not fit.is_contradicted()
+    limits_need_both_ways(fit, position, limit)
+    prove node.atlas.fits.has(pair)
+    prove spans.get(origin.counter) == position
+    prove fit.translate(position) is some(found) and found.is_within(limit)
   }
 }

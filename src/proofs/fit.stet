@@ -54,3 +54,23 @@ proof fn some_line_fits(fit: Fit, slopes: Slopes) {
     prove fit.allows(Line { slope, lift: 0 })
   }
 }
+
+// With no ceilings a line can be raised past any limit, and with no floors it can be lowered.
+pub proof fn limits_need_both_ways(fit: Fit, from: Span, to: Span) {
+  require not fit.is_contradicted(), fit.covers(from, to)
+  claim fit.is_two_way()
+
+  prove every line: Line {
+    if fit.allows(line) { fit.is_two_way() }
+  } by {
+    spec (rise, run) = (line.slope.rise, line.slope.run)
+    spec raised = Line {
+      ..line,
+      lift: max(line.lift, run * (to.last + 1) - rise * (from.last + 1) + 1),
+    }
+
+    spec lowered = Line { ..line, lift: min(line.lift, run * to.first - rise * from.first - 1) }
+    prove not maps_into(raised, from, to) and not maps_into(lowered, from, to)
+    prove not fit.allows(raised) and not fit.allows(lowered)
+  }
+}
