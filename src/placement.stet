@@ -34,22 +34,57 @@ fn Recording.candidate(self) -> Candidate? {
   Candidate { run: @run, span: recorded }
 }
 
-spec fn admits(span: Span?, sample: Int) -> Bool {
+pub spec fn admits(span: Span?, sample: Int) -> Bool {
   if span is some(known) { known.first <= sample <= known.last }
 }
 
-// Whether it fits the spans that the machine was at `sample` of this recording, so that the earlier
-// ones had stopped and the later ones hadn't begun.
-spec fn is_possible(recordings: [Recording], at: Int, sample: Int) -> Bool {
+// Whether it fits the spans that all of these runs were over.
+spec fn may_have_stopped(recordings: [Recording]) -> Bool {
+  every recording in recordings {
+    recording.stopped_at is some(stop) and if recording.span is some(span) { span.last >= stop }
+  }
+}
+
+// Whether it fits the spans that none of these runs had begun.
+spec fn may_not_have_begun(recordings: [Recording]) -> Bool {
+  every recording in recordings {
+    if recording.span is some(span) { span.first < 0 }
+  }
+}
+
+// Whether it fits the spans that the machine was at `sample` of this recording.
+pub spec fn is_possible(recordings: [Recording], at: Int, sample: Int) -> Bool {
   recording = recordings[at]
   0 <= sample <= (recording.stopped_at else sample)
     and admits(recording.span, sample)
-    and (every earlier in recordings[..at] {
-      earlier.stopped_at is some(stop) and if earlier.span is some(span) { span.last >= stop }
-    })
-    and every later in recordings[at + 1..] {
-      if later.span is some(span) { span.first < 0 }
-    }
+    and may_have_stopped(recordings[..at])
+    and may_not_have_begun(recordings[at + 1..])
+}
+
+// Whether it fits the spans that the machine was off, with `done` of its runs behind it.
+pub spec fn may_be_off(recordings: [Recording], done: Int) -> Bool {
+  may_have_stopped(recordings[..done]) and may_not_have_begun(recordings[done..])
+}
+
+// Whether the candidate is this recording's, has only possible samples, and is only unknown if the
+// recording's span is.
+spec fn is_possible_throughout(candidate: Candidate, recordings: [Recording], at: Int) -> Bool {
+  candidate.run == recordings[at].run and match candidate.span {
+    some(span) => recordings[at].span is not none
+      and is_possible(recordings, at, span.first)
+      and is_possible(recordings, at, span.last)
+    none => recordings[at].span is none and is_possible(recordings, at, 0)
+  }
+}
+
+pub spec fn are_numbered(recordings: [Recording]) -> Bool {
+  every at, recording in recordings { recording.run == at + 1 }
+}
+
+spec fn are_in_order(candidates: [Candidate]) -> Bool {
+  every at, later in candidates {
+    every before in 0..at { candidates[before].run < later.run }
+  }
 }
 
 // `recordings` are one machine's, in order of time.
@@ -65,13 +100,94 @@ pub fn place(recordings: [Recording]) -> Placement {
     }
   }
 
+  // Nothing else is offered.
+  claim every candidate in result.candidates {
+    any at in 0..recordings.size { is_possible_throughout(candidate, recordings, at) }
+  }
+
+  // A run has at most one candidate.
+  claim if are_numbered(recordings) { are_in_order(result.candidates) }
+
+  // It's certain just when there's one candidate, and the machine can't have been off.
+  claim result.is_certain
+    == (result.candidates.size == 1
+      and every done in 0..=recordings.size { not may_be_off(recordings, done) })
+
   earliest = recordings.find_last_where(recording => recording.had_surely_begun())
   latest = recordings.find_where(recording => recording.had_surely_not_stopped())
   var candidates = List<Candidate>()
   for at, recording in recordings {
+    invariant if earliest is some(only) and latest == only {
+      candidates.size == if at > only { 1 } else { 0 }
+    }
+
+    invariant if are_numbered(recordings) { are_in_order(candidates) }
+    invariant every candidate in candidates {
+      any index in 0..at { is_possible_throughout(candidate, recordings, index) }
+    }
+
     if at < (earliest else at) or at > (latest else at) { continue }
     if recording.candidate() is some(candidate) { candidates.push(candidate) }
   }
 
   Placement { candidates, is_certain: earliest is not none and earliest == latest }
+}
+
+// An unknown span is wider than any other.
+pub spec fn is_no_wider(narrow: Span?, wide: Span?) -> Bool {
+  if wide is some(limit) { narrow is some(span) and span.is_within(limit) }
+}
+
+// Whether each candidate in the first `runs` runs was already one, and its span is no wider.
+pub spec fn Placement.is_within(self, earlier: Placement, runs: Int) -> Bool {
+  every candidate in @candidates {
+    if candidate.run <= runs {
+      any wide in earlier.candidates {
+        wide.run == candidate.run and is_no_wider(candidate.span, wide.span)
+      }
+    }
+  }
+}
+
+// Whether `later` is what time can make of `earlier`: spans narrow, the last run may stop, and more
+// may begin.
+pub spec fn follow(later: [Recording], earlier: [Recording]) -> Bool {
+  are_numbered(earlier)
+    and are_numbered(later)
+    and earlier.size <= later.size
+    and every at, before in earlier {
+      is_no_wider(later[at].span, before.span)
+        and if before.stopped_at is none {
+          at == earlier.size - 1
+        } else {
+          later[at].stopped_at == before.stopped_at
+        }
+    }
+}
+
+pub proof fn placements_never_widen(earlier: [Recording], later: [Recording]) {
+  require follow(later, earlier)
+  claim place(later).is_within(place(earlier), earlier.size)
+
+  prove every at in 0..earlier.size {
+    every sample: Sample {
+      if is_possible(later, at, sample) { is_possible(earlier, at, sample) }
+    }
+  }
+
+  prove every candidate in place(later).candidates {
+    if candidate.run <= earlier.size {
+      any wide in place(earlier).candidates {
+        wide.run == candidate.run and is_no_wider(candidate.span, wide.span)
+      }
+    }
+  } by {
+    spec at = candidate.run - 1
+    prove is_possible_throughout(candidate, later, at)
+    if candidate.span is some(span) {
+      prove is_possible(earlier, at, span.first) and is_possible(earlier, at, span.last)
+    } else {
+      prove is_possible(earlier, at, 0)
+    }
+  }
 }
