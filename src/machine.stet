@@ -10,11 +10,33 @@ pub type Drift = Ppm where -500_000 <= it <= 500_000
 // The counter is 0 at `start`, and the machine is off again from `end` on.
 pub data Run { start: Duration, end: Duration? = none }
 
-pub data Machine {
-  name: Text,
-  rate: Rate,       // the samples a second that it's meant to count
-  drift: Drift,     // how much faster it really counts
-  runs: List<Run>,  // in order of time
+pub type Machine {
+  pub name: Text,
+  pub rate: Rate,    // the samples a second that it's meant to count
+  pub drift: Drift,  // how much faster it really counts
+  pub readonly runs: List<Run>,
+}
+  // Each run ends before the next one starts.
+  claim not @runs.is_empty()
+  claim every run in @runs { 0s <= run.start <= (run.end else run.start) }
+  claim every at, later in @runs {
+    every before in 0..at { @runs[before].end is some(end) and end <= later.start }
+  }
+
+pub fn Machine.new(take name: Text, rate: Rate, drift: Drift, start: Time) -> Machine {
+  Machine { name, rate, drift, runs: [Run { start }] }
+}
+
+// Ends the latest run at `time`, and starts another once the machine has been down for `down`.
+pub fn Machine.restart(edit self, time: Time, down: Time) {
+  require @runs[@runs.size - 1].start <= time
+
+  @runs[@runs.size - 1].end = time
+  @runs.push(Run { start: time + down })
+}
+
+pub spec fn Run.includes(self, time: Duration) -> Bool {
+  @start <= time and if @end is some(end) { time < end }
 }
 
 // Runs are numbered from 1.
@@ -30,6 +52,13 @@ pub fn Machine.count(self, elapsed: Time) -> Sample {
 
 // Where the machine really is at `time`, or none if it's off.
 pub fn Machine.position(self, time: Time) -> Position? {
+  claim (result is none) == every run in @runs { not run.includes(time) }
+  claim if result is some(position) {
+    1 <= position.run <= @runs.size
+      and @runs[position.run - 1].includes(time)
+      and position.sample == @count(time - @runs[position.run - 1].start)
+  }
+
   started = @runs.partition_point(run => run.start <= time)
   run = try @runs.get(started - 1)
   if run.end is some(end) and end <= time { return none }

@@ -1,7 +1,7 @@
 // Reads the description of a session. Each line is written like a command, in any order.
 import cli
 import system
-import ./machine { Drift, Machine, Rate, Run, Time }
+import ./machine { Drift, Machine, Rate, Time }
 
 pub type Interval = Time where it > 0s, "must be more than 0s"
 pub type Percent = Decimal(3)
@@ -106,8 +106,7 @@ fn Scenario.apply(edit self, statement: Statement) {
 fn Scenario.add_machine(edit self, name: Str, options: MachineOptions) {
   if @machines.any(machine => machine.name == name) { refuse("there's already a machine {name}") }
   @check_in_session(options.start)
-  runs: List<Run> = [Run { start: options.start }]
-  @machines.push(Machine { name, rate: options.rate, drift: options.drift, runs })
+  @machines.push(Machine.new(name, options.rate, options.drift, options.start))
 }
 
 fn Scenario.add_link(edit self, from_name: Str, to_name: Str, options: LinkOptions) {
@@ -126,9 +125,7 @@ fn Scenario.add_link(edit self, from_name: Str, to_name: Str, options: LinkOptio
 // Restarts are added in order of time, so this always ends the machine's latest run.
 fn Scenario.add_restart(edit self, name: Str, options: RestartOptions) {
   machine = @running_machine(name, options.at)
-  edit runs = @machines[machine].runs
-  runs[runs.size - 1].end = options.at
-  runs.push(Run { start: options.at + options.down })
+  @machines[machine].restart(options.at, options.down)
 }
 
 fn Scenario.running_machine(self, name: Str, time: Time) -> Size {

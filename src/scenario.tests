@@ -1,3 +1,5 @@
+import ./machine { Run }
+
 const sample = """
   marker take#2 --on booth --at 1m30s  # Lines can come in any order.
   marker intro --on desk --at 5s
@@ -13,19 +15,15 @@ const sample = """
 
 test "every kind of line is read" {
   out = Lane { from: 0, to: 1, delay: 1ms, jitter: 50us, loss: 2.5 }
-  booth_runs: List<Run> = [
-    Run { start: 3s, end: 1m },
-    Run { start: 70s, end: 2m },
-    Run { start: 2m },
-  ]
+  var booth = Machine.new("booth", rate: 44_100, drift: -12.5, start: 3s)
+  booth.restart(1m, down: 10s)
+  booth.restart(2m, down: 0s)
+  expect booth.runs == [Run { start: 3s, end: 1m }, Run { start: 70s, end: 2m }, Run { start: 2m }]
 
   expect parse(sample) == Scenario {
     length: 10m,
     interval: 250ms,
-    machines: [
-      Machine { name: "desk", rate: 48_000, drift: 0, runs: [Run { start: 0s }] },
-      Machine { name: "booth", rate: 44_100, drift: -12.5, runs: booth_runs },
-    ],
+    machines: [Machine.new("desk", rate: 48_000, drift: 0, start: 0s), booth],
     links: [Link { out, back: Lane { ..out, from: 1, to: 0, delay: 2ms } }],
     markers: [
       Marker { name: "intro", machine: 0, time: 5s },
