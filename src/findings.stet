@@ -1,33 +1,100 @@
 // Asks the node that placed a marker where that marker is on every machine.
-import ./chain { Spans, locate }
+part proofs/findings
+
+import ./chain { Spans, are_true, locate }
 import ./counters { Counter }
 import ./fit { Span }
-import ./machine { Time }
-import ./placement { Candidate, Placement, Recording, place }
+import ./machine { Machine, Time }
+import ./placement {
+  Candidate, Placement, Recording, admits, are_numbered, is_possible, may_be_off, place,
+}
 import ./simulation { Placed, Simulation }
+import ./truth {
+  counts_forward, counts_from_start, instant, is_in_world, position_is_shown, sample_at, world_of,
+}
 
 // Returns a Placement for each machine, in the scenario's order.
 pub fn find(simulation: Simulation, placed: Placed) -> List<Placement> {
+  spec machines = simulation.scenario.machines
+  claim result.size == simulation.nodes.size
+  claim if simulation.nodes.size == machines.size
+      and simulation.nodes[placed.reading.counter.machine].is_true_of(world_of(machines))
+      and placed.is_true_of(machines)
+      and placed.marker.time <= simulation.now {
+    every index, placement in result {
+      placement.is_true_of(machines[index].position(placed.marker.time))
+    }
+  }
+
   origin = placed.reading
+  proof if placed.is_true_of(machines) { position_is_shown(machines, origin, placed.marker.time) }
   spans = locate(simulation.nodes[origin.counter.machine].atlas, origin) catch _ {
     panic("simulated clocks are steady, so nothing contradicts")
   }
 
-  List.filled_by(simulation.nodes.size, machine => {
-    if machine != origin.counter.machine { return place(recordings(simulation, machine, spans)) }
+  List.filled_by(simulation.nodes.size, index => {
+    if index != origin.counter.machine {
+      return place_on(simulation.scenario.machines, index, simulation.now, spans)
+    }
+
     span = Span { first: origin.sample, last: origin.sample }
     Placement { candidates: [Candidate { run: origin.counter.run, span }], is_certain: true }
   })
 }
 
+fn place_on(machines: [Machine], index: Size, now: Time, spans: Spans) -> Placement {
+  require index < machines.size
+  claim every time: Time {
+    if time <= now and are_true(spans, world_of(machines), instant(time)) {
+      result.is_true_of(machines[index].position(time))
+    }
+  } by {
+    truth_is_possible(
+      machines,
+      index,
+      now,
+      spans,
+      recordings(machines[index], index, now, spans),
+      time,
+    )
+  }
+
+  place(recordings(machines[index], index, now, spans))
+}
+
+// Whether these are the runs that have begun by `now`, with the lengths of those that are over.
+spec fn are_known_by(found: [Recording], machine: Machine, now: Time) -> Bool {
+  found.size <= machine.runs.size
+    and are_numbered(found)
+    and (every at, run in machine.runs { (at < found.size) == (run.start <= now) })
+    and every at, recording in found {
+      run = machine.runs[at]
+      if run.end is some(end) and end <= now {
+        recording.stopped_at is some(stop) and stop == sample_at(machine, run, end)
+      } else {
+        recording.stopped_at is none
+      }
+    }
+}
+
+spec fn have_spans(found: [Recording], index: Size, spans: Spans) -> Bool {
+  every recording in found {
+    recording.span == spans.get(Counter { machine: index, run: recording.run })
+  }
+}
+
 // The runs that a machine has begun so far. Their lengths are no secret of the simulation's, since
 // anyone can read them off the machine's recordings.
-fn recordings(simulation: Simulation, index: Size, spans: Spans) -> List<Recording> {
-  machine = simulation.scenario.machines[index]
+fn recordings(machine: Machine, index: Size, now: Time, spans: Spans) -> List<Recording> {
+  claim are_known_by(result, machine, now) and have_spans(result, index, spans)
+
   var found = List<Recording>()
   for at, run in machine.runs {
-    if run.start > simulation.now { break }
-    stopped_at: Int? = if run.end is some(end) and end <= simulation.now {
+    invariant found.size == at
+
+    if run.start > now { break }
+    stopped_at: Int? = if run.end is some(end) and end <= now {
+      proof counts_from_start(machine, run, end)
       machine.count(Time(end - run.start))
     } else {
       none

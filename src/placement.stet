@@ -3,6 +3,7 @@
 // A fit extends a run's counter forever in both directions, so a marker gets a span in runs that
 // hadn't begun or were already over. Comparing the span with the recording rules those out.
 import ./fit { Sample, Span }
+import ./machine { Position }
 
 pub type Count = Sample where it >= 0
 
@@ -131,6 +132,15 @@ pub fn place(recordings: [Recording]) -> Placement {
   }
 
   Placement { candidates, is_certain: earliest is not none and earliest == latest }
+}
+
+// Whether it's right about a machine that was really at `truth`, which is none if it was off. So a
+// machine with no candidates was off, and one that's certain was recording in its one candidate.
+pub spec fn Placement.is_true_of(self, truth: Position?) -> Bool {
+  position = truth else return not @is_certain
+  (not @is_certain or @candidates.size == 1) and any candidate in @candidates {
+    candidate.run == position.run and admits(candidate.span, position.sample)
+  }
 }
 
 // An unknown span is wider than any other.

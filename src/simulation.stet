@@ -2,7 +2,7 @@
 // The nodes are given only their own counter's readings, and never the true time.
 import random { Rng }
 import ./counters { Reading }
-import ./machine { Time }
+import ./machine { Machine, Position, Time }
 import ./node { Message, Node }
 import ./scenario { Lane, Marker, Scenario }
 
@@ -21,6 +21,14 @@ type Scheduled { time: Time, order: Int, event: Event }
 fn is_sooner(a: Scheduled, b: Scheduled) -> Bool { (a.time, a.order) < (b.time, b.order) }
 
 pub data Placed { marker: Marker, reading: Reading }
+
+// Whether the reading is what the marker's machine really showed as it was placed.
+pub spec fn Placed.is_true_of(self, machines: [Machine]) -> Bool {
+  @reading.counter.machine == @marker.machine
+    and machines.get(@marker.machine) is some(machine)
+    and machine.position(@marker.time)
+      == Position { run: @reading.counter.run, sample: @reading.sample }
+}
 
 pub type Simulation {
   pub readonly scenario: Scenario,

@@ -1,0 +1,56 @@
+part of findings
+
+// What the machine was really doing at `time` is among the things that its recordings allow.
+proof fn truth_is_possible(
+  machines: [Machine],
+  index: Size,
+  now: Time,
+  spans: Spans,
+  found: [Recording],
+  time: Time,
+) {
+  require index < machines.size
+
+  spec machine = machines[index]
+
+  require time <= now, are_true(spans, world_of(machines), instant(time))
+  require are_known_by(found, machine, now), have_spans(found, index, spans)
+
+  claim match machine.position(time) {
+    some(truth) => truth.run <= found.size and is_possible(found, truth.run - 1, truth.sample)
+    none => any done in 0..=found.size { may_be_off(found, done) }
+  }
+
+  prove every at, recording in found {
+    run = machine.runs[at]
+    sample = sample_at(machine, run, time)
+    admits(recording.span, sample)
+      and (sample >= 0) == (run.start <= time)
+      and if run.end is some(end) and end <= time {
+        recording.stopped_at is some(stop) and sample >= stop
+      } else {
+        sample <= (recording.stopped_at else sample)
+      }
+  } by {
+    spec run = machine.runs[at]
+    counts_from_start(machine, run, time)
+    if recording.span is some(span) {
+      is_in_world(machines, Counter { machine: index, run: recording.run }, span, time)
+    }
+
+    if run.end is some(end) {
+      counts_forward(machine, run, end, time)
+      counts_forward(machine, run, time, end)
+    }
+  }
+
+  if machine.position(time) is some(truth) {
+    counts_from_start(machine, machine.runs[truth.run - 1], time)
+  } else {
+    spec done = machine.runs.find_where(run => run.start > time) else machine.runs.size
+    prove done <= found.size
+    prove every at in 0..done { machine.runs[at].end is some(end) and end <= time }
+    prove every at in done..found.size { machine.runs[at].start > time }
+    prove may_be_off(found, done)
+  }
+}
