@@ -16,11 +16,10 @@ import ./truth {
 // Returns a Placement for each machine, in the scenario's order.
 pub fn find(simulation: Simulation, placed: Placed) -> List<Placement> {
   spec machines = simulation.scenario.machines
-  claim result.size == simulation.nodes.size
-  claim if simulation.nodes.size == machines.size
-      and simulation.nodes[placed.reading.counter.machine].is_true_of(world_of(machines))
-      and placed.is_true_of(machines)
-      and placed.marker.time <= simulation.now {
+  claim result.size == machines.size
+
+  // It's right about where each machine really was when the marker was placed.
+  claim if simulation.placed.has(placed) {
     every index, placement in result {
       placement.is_true_of(machines[index].position(placed.marker.time))
     }

@@ -1,7 +1,7 @@
 // Describes the simulated machines as a World, so that what's proved of nodes in any steady world
 // applies to the samples that the report calls true.
 import ./ceilings { Line }
-import ./counters { Counter, Instant, Motion, Reading, World }
+import ./counters { Counter, Instant, Motion, Reading, Trip, World }
 import ./fit { Span, any_speed }
 import ./machine { Machine, Position, Run, Time }
 import ./slopes { Ratio }
@@ -103,4 +103,25 @@ pub proof fn position_is_shown(machines: [Machine], reading: Reading, time: Time
 
   counts_from_start(machine, machine.runs[counter.run - 1], time)
   is_in_world(machines, counter, Span { first: reading.sample, last: reading.sample }, time)
+}
+
+// Whether the reading was true at some instant up to `time`.
+pub spec fn was_read_by(machines: [Machine], reading: Reading, time: Duration) -> Bool {
+  any earlier: Instant {
+    earlier.ticks <= time.micros() and world_of(machines).shows(reading, earlier)
+  }
+}
+
+pub proof fn trip_is_permitted(machines: [Machine], trip: Trip, arrival: Time) {
+  require was_read_by(machines, trip.sent, arrival)
+  require world_of(machines).shows(trip.received, instant(arrival))
+  claim world_of(machines).permits(trip)
+
+  speeds_are_comparable(machines, trip.sent.counter, trip.received.counter)
+  speeds_are_comparable(machines, trip.received.counter, trip.sent.counter)
+}
+
+// The limits on a rate and a drift keep every pair of speeds inside `any_speed`.
+proof fn speeds_are_comparable(machines: [Machine], from: Counter, to: Counter) {
+  claim any_speed.has(world_of(machines).relation(from, to).slope)
 }
