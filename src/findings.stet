@@ -1,12 +1,13 @@
 // Asks the node that placed a marker where that marker is on every machine.
 part proofs/findings
 
-import ./chain { Spans, are_true, locate }
+import ./chain { Spans, are_true, are_within, chains_never_widen, locate }
 import ./counters { Counter }
 import ./fit { Span }
 import ./machine { Machine, Time }
 import ./placement {
-  Candidate, Placement, Recording, admits, are_numbered, is_possible, may_be_off, place,
+  Candidate, Placement, Recording, admits, are_numbered, follow, is_no_wider,
+  placements_never_widen, is_possible, may_be_off, place,
 }
 import ./simulation { Placed, Simulation }
 import ./truth {
@@ -25,6 +26,14 @@ pub fn find(simulation: Simulation, placed: Placed) -> List<Placement> {
     }
   }
 
+  // A candidate has a span just when the node has one, and it's no wider than the node's.
+  claim if locate(
+    simulation.nodes[placed.reading.counter.machine].atlas,
+    placed.reading,
+  ) returns spans {
+    every index, placement in result { is_taken_from(spans, index, placement) }
+  }
+
   origin = placed.reading
   proof if placed.is_true_of(machines) { position_is_shown(machines, origin, placed.marker.time) }
   spans = locate(simulation.nodes[origin.counter.machine].atlas, origin) catch _ {
@@ -41,8 +50,16 @@ pub fn find(simulation: Simulation, placed: Placed) -> List<Placement> {
   })
 }
 
+spec fn is_taken_from(spans: Spans, index: Size, placement: Placement) -> Bool {
+  every candidate in placement.candidates {
+    known = spans.get(Counter { machine: index, run: candidate.run })
+    (candidate.span is none) == (known is none) and is_no_wider(candidate.span, known)
+  }
+}
+
 fn place_on(machines: [Machine], index: Size, now: Time, spans: Spans) -> Placement {
   require index < machines.size
+  claim is_taken_from(spans, index, result)
   claim every time: Time {
     if time <= now and are_true(spans, world_of(machines), instant(time)) {
       result.is_true_of(machines[index].position(time))
@@ -104,4 +121,46 @@ fn recordings(machine: Machine, index: Size, now: Time, spans: Spans) -> List<Re
   }
 
   found
+}
+
+// No node in a simulation meets a contradiction, so `find` and the report never panic over one.
+pub proof fn nothing_contradicts(simulation: Simulation, placed: Placed) {
+  claim every node in simulation.nodes {
+    every _, fit in node.atlas.fits { not fit.is_contradicted() }
+  }
+
+  claim if simulation.placed.has(placed) {
+    locate(simulation.nodes[placed.reading.counter.machine].atlas, placed.reading) succeeds
+  }
+
+  if simulation.placed.has(placed) {
+    position_is_shown(simulation.scenario.machines, placed.reading, placed.marker.time)
+  }
+}
+
+// As a session goes on, no row of a marker widens, and a run that was ruled out stays out. Only a
+// run that has begun since can add a row.
+pub proof fn rows_never_widen(earlier: Simulation, later: Simulation, placed: Placed, index: Size) {
+  spec machines = earlier.scenario.machines
+
+  require later.follows(earlier), earlier.placed.has(placed), index < machines.size
+
+  claim if find(earlier, placed) returns wide and find(later, placed) returns narrow {
+    narrow[index].is_within(wide[index], machines[index].runs_begun_by(earlier.now))
+  }
+
+  spec origin = placed.reading
+  spec old_atlas = earlier.nodes[origin.counter.machine].atlas
+  spec new_atlas = later.nodes[origin.counter.machine].atlas
+  chains_never_widen(old_atlas, new_atlas, origin)
+  if find(earlier, placed) returns wide
+      and find(later, placed) returns narrow
+      and index != origin.counter.machine {
+    if locate(old_atlas, origin) returns before and locate(new_atlas, origin) returns after {
+      prove are_within(after, before)
+      prove wide[index] == place_on(machines, index, earlier.now, before)
+      prove narrow[index] == place_on(machines, index, later.now, after)
+      time_only_narrows(machines, index, earlier.now, before, later.now, after)
+    }
+  }
 }

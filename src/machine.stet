@@ -35,6 +35,10 @@ pub fn Machine.restart(edit self, time: Time, down: Time) {
   @runs.push(Run { start: time + down })
 }
 
+pub spec fn Machine.runs_begun_by(self, time: Duration) -> Int {
+  @runs.find_where(run => run.start > time) else @runs.size
+}
+
 pub spec fn Run.includes(self, time: Duration) -> Bool {
   @start <= time and if @end is some(end) { time < end }
 }

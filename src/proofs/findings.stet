@@ -47,10 +47,36 @@ proof fn truth_is_possible(
   if machine.position(time) is some(truth) {
     counts_from_start(machine, machine.runs[truth.run - 1], time)
   } else {
-    spec done = machine.runs.find_where(run => run.start > time) else machine.runs.size
+    spec done = machine.runs_begun_by(time)
     prove done <= found.size
     prove every at in 0..done { machine.runs[at].end is some(end) and end <= time }
     prove every at in done..found.size { machine.runs[at].start > time }
     prove may_be_off(found, done)
   }
+}
+
+proof fn time_only_narrows(
+  machines: [Machine],
+  index: Size,
+  then: Time,
+  before: Spans,
+  now: Time,
+  after: Spans,
+) {
+  require index < machines.size, then <= now, are_within(after, before)
+  claim place_on(machines, index, now, after)
+    .is_within(place_on(machines, index, then, before), machines[index].runs_begun_by(then))
+
+  spec machine = machines[index]
+  spec wide = recordings(machine, index, then, before)
+  spec narrow = recordings(machine, index, now, after)
+  prove wide.size == machine.runs_begun_by(then)
+  prove wide.size <= narrow.size
+  prove every at, recording in wide { is_no_wider(narrow[at].span, recording.span) }
+  prove every at, recording in wide {
+    if at < wide.size - 1 { recording.stopped_at is not none }
+  }
+
+  prove follow(narrow, wide)
+  placements_never_widen(wide, narrow)
 }
