@@ -55,6 +55,12 @@ test "a report has every marker on every machine, from a file or standard input"
   })
 }
 
+test "--until may be the session's very end" with scenarios {
+  with_tool(() => {
+    expect run_command("session.txt --until 1m") == CommandResult { stdout: "{whole_report}\n" }
+  })
+}
+
 test "--until leaves out the markers that haven't been placed yet" with scenarios {
   with_tool(() => {
     stdout = run_command("session.txt --until 12s").stdout
@@ -88,6 +94,7 @@ test "a mistake in the scenario exits with 1, and one in the command with 2" wit
     expect run_command("", input: "session 1m\nlink a b")
       == failure(1, "line 2: there's no machine a")
     expect run_command("x") == failure(2, "\"x\": no such file or folder")
+    expect run_command("session.txt --seed many").exit_code == 2
     expect run_command("session.txt --until 61s")
       == failure(2, "--until is after the session's end, at 60s")
   })

@@ -87,6 +87,17 @@ test "news is sent until it's acknowledged, and then no more" {
   expect studio.nodes[0].ping(1, 20).news == studio.nodes[0].log[before..]
 }
 
+test "a late message doesn't take back an acknowledgment" {
+  var studio = Studio {}
+  studio.ping(:booth, :desk)
+  studio.exchange(:desk, :booth, delay: 5)
+  studio.exchange(:desk, :booth, delay: 5)
+  acknowledged = studio.nodes[0].neighbors[1].acknowledged
+  studio.deliver(studio.in_flight.remove(0))
+  expect acknowledged > 0
+  expect studio.nodes[0].ping(1, 20).news == studio.nodes[0].log[acknowledged..]
+}
+
 test "a ping from before a restart is filed under the run that sent it" {
   var studio = Studio {}
   studio.ping(:desk, :booth)

@@ -60,3 +60,13 @@ test "a session line is needed, and its interval can't be zero" {
   expect parse(each("", "machine desk")) fails Mistake { line: none, .. }
   expect parse("session 1m --interval 0s") fails Mistake { line: 1, .. }
 }
+
+test "a machine is off from the instant it stops, even for a marker on an earlier line" {
+  expect parse(
+    "marker m --on a --at 5s\nrestart a --at 5s --down 1s\nmachine a\nsession 9s"
+  ) fails Mistake { line: 1, message: "a is off at 5s" }
+}
+
+test "the last of a repeated option counts" {
+  expect parse("session 1m --interval 2s --interval 3s").interval == 3s
+}

@@ -52,3 +52,26 @@ test "the seed decides the jitter" {
   expect played(text, 1).first_marker_on(1, 1) == played(text, 1).first_marker_on(1, 1)
   expect played(text, 1).first_marker_on(1, 1) != played(text, 2).first_marker_on(1, 1)
 }
+
+test "a link loses about its share of the messages" {
+  simulation = played("session 1h\nmachine a\nmachine b\nlink a b --loss 25", each(1..4))
+
+  // About 12,600 are sent, so luck accounts for 0.4% either way.
+  expect 735 <= simulation.received * 1000 / simulation.sent <= 765
+}
+
+test "a message takes its own direction's delay, and anything up to the jitter more" {
+  text = "{pair}link a b --delay 10s --return-delay 20s --jitter 3us"
+  var simulation = Simulation.new(parse(text), seed: 1)
+  wire = each(0, 1)
+  for _ in 0..100 {
+    simulation.send(wire, simulation.nodes[wire].ping(1 - wire, 0))
+  }
+
+  var times = Set<Int>()
+  while simulation.queue.pop(is_sooner) is some(next) {
+    if next.event is :arrival(_, _) { times.add(next.time.micros()) }
+  }
+
+  expect times == Set.of([0, 1, 2, 3].map(jitter => (wire + 1) * 10_000_000 + jitter))
+}

@@ -30,6 +30,11 @@ expect_exit 0 "$PROGRAM" session
 expect_text out 'desk            1       576000    1  575951  576049     99'
 "$PROGRAM" < session | diff - out
 
+if [ -w /dev/full ]; then
+  expect_exit 3 sh -c '"$PROGRAM" session > /dev/full'
+  expect_text err 'the output is incomplete'
+fi
+
 echo 'link desk attic' >> session
 expect_exit 1 "$PROGRAM" session
 expect_text err "line 6: there's no machine attic"
