@@ -6,8 +6,8 @@ import ./counters { Counter }
 import ./fit { Span }
 import ./machine { Machine, Time }
 import ./placement {
-  Candidate, Placement, Recording, admits, are_numbered, follow, is_no_wider,
-  placements_never_widen, is_possible, may_be_off, place,
+  Candidate, Placement, Recording, admits, are_numbered, follow, is_no_wider, is_possible,
+  may_be_off, place, placements_never_widen,
 }
 import ./simulation { Placed, Simulation }
 import ./truth {
@@ -17,6 +17,7 @@ import ./truth {
 // Returns a Placement for each machine, in the scenario's order.
 pub fn find(simulation: Simulation, placed: Placed) -> List<Placement> {
   spec machines = simulation.scenario.machines
+  spec atlas = simulation.nodes[placed.reading.counter.machine].atlas
   claim result.size == machines.size
 
   // It's right about where each machine really was when the marker was placed.
@@ -27,10 +28,7 @@ pub fn find(simulation: Simulation, placed: Placed) -> List<Placement> {
   }
 
   // A candidate has a span just when the node has one, and it's no wider than the node's.
-  claim if locate(
-    simulation.nodes[placed.reading.counter.machine].atlas,
-    placed.reading,
-  ) returns spans {
+  claim if locate(atlas, placed.reading) returns spans {
     every index, placement in result { is_taken_from(spans, index, placement) }
   }
 

@@ -133,14 +133,8 @@ fn Node.learn(edit self, trips: [Trip]) {
     }
   }
 
-  for at, trip in trips {
-    invariant @history == (old self).history + trips[..at]
+  for trip in trips {
     invariant @atlas.reflects(@history) and @atlas.reflects(@log)
-    invariant every world: World {
-      if (old self).is_true_of(world) and every each_trip in trips { world.permits(each_trip) } {
-        @is_true_of(world) and @atlas.refines((old self).atlas)
-      }
-    }
 
     if @atlas.learn(trip) { @log.push(trip) }
     @history = proof_only(@history + [trip])
@@ -174,12 +168,7 @@ pub proof fn range_is_narrowest(node: Node, origin: Reading, neighbor: Counter, 
 
   if locate(node.atlas, origin) returns spans {
     spec fit = node.atlas.fits.get(pair) else Fit.new()
-    prove every line: Line { fit.allows(line) == node.atlas.allows(pair, line) }
-    prove fit.covers(position, limit)
-    prove not fit.is_contradicted()
     limits_need_both_ways(fit, position, limit)
-    prove node.atlas.fits.has(pair)
     prove spans.get(origin.counter) == position
-    prove fit.translate(position) is some(found) and found.is_within(limit)
   }
 }

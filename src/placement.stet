@@ -122,7 +122,6 @@ pub fn place(recordings: [Recording]) -> Placement {
       candidates.size == if at > only { 1 } else { 0 }
     }
 
-    invariant if are_numbered(recordings) { are_in_order(candidates) }
     invariant every candidate in candidates {
       any index in 0..at { is_possible_throughout(candidate, recordings, index) }
     }
@@ -182,22 +181,6 @@ pub proof fn placements_never_widen(earlier: [Recording], later: [Recording]) {
   prove every at in 0..earlier.size {
     every sample: Sample {
       if is_possible(later, at, sample) { is_possible(earlier, at, sample) }
-    }
-  }
-
-  prove every candidate in place(later).candidates {
-    if candidate.run <= earlier.size {
-      any wide in place(earlier).candidates {
-        wide.run == candidate.run and is_no_wider(candidate.span, wide.span)
-      }
-    }
-  } by {
-    spec at = candidate.run - 1
-    prove is_possible_throughout(candidate, later, at)
-    if candidate.span is some(span) {
-      prove is_possible(earlier, at, span.first) and is_possible(earlier, at, span.last)
-    } else {
-      prove is_possible(earlier, at, 0)
     }
   }
 }

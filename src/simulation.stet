@@ -51,9 +51,12 @@ pub type Simulation {
     node.counter.machine == index and node.is_true_of(world_of(@scenario.machines))
   }
 
+  // Each marker was truly read, and has already been placed.
   claim every placed in @placed {
     placed.is_true_of(@scenario.machines) and placed.marker.time <= @now
   }
+
+  // Time never goes back, and no message arrives before it's sent.
   claim is_heap(@queue.items(), is_sooner)
   claim every next in @queue.items() {
     @now <= next.time and next.event.can_happen(@scenario, next.time)

@@ -102,7 +102,6 @@ pub proof fn position_is_shown(machines: [Machine], reading: Reading, time: Time
   claim world_of(machines).shows(reading, instant(time))
 
   counts_from_start(machine, machine.runs[counter.run - 1], time)
-  is_in_world(machines, counter, Span { first: reading.sample, last: reading.sample }, time)
 }
 
 // Whether the reading was true at some instant up to `time`.
@@ -117,11 +116,6 @@ pub proof fn trip_is_permitted(machines: [Machine], trip: Trip, arrival: Time) {
   require world_of(machines).shows(trip.received, instant(arrival))
   claim world_of(machines).permits(trip)
 
-  speeds_are_comparable(machines, trip.sent.counter, trip.received.counter)
-  speeds_are_comparable(machines, trip.received.counter, trip.sent.counter)
-}
-
-// The limits on a rate and a drift keep every pair of speeds inside `any_speed`.
-proof fn speeds_are_comparable(machines: [Machine], from: Counter, to: Counter) {
-  claim any_speed.has(world_of(machines).relation(from, to).slope)
+  // The limits on a rate and a drift keep every pair of speeds inside `any_speed`.
+  prove any_speed.has(world_of(machines).relation(trip.sent.counter, trip.received.counter).slope)
 }

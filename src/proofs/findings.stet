@@ -21,6 +21,7 @@ proof fn truth_is_possible(
     none => any done in 0..=found.size { may_be_off(found, done) }
   }
 
+  // Each run's true sample is in its span, and shows whether that run had begun or stopped.
   prove every at, recording in found {
     run = machine.runs[at]
     sample = sample_at(machine, run, time)
@@ -38,23 +39,13 @@ proof fn truth_is_possible(
       is_in_world(machines, Counter { machine: index, run: recording.run }, span, time)
     }
 
-    if run.end is some(end) {
-      counts_forward(machine, run, end, time)
-      counts_forward(machine, run, time, end)
-    }
+    if run.end is some(end) { counts_forward(machine, run, time, end) }
   }
 
-  if machine.position(time) is some(truth) {
-    counts_from_start(machine, machine.runs[truth.run - 1], time)
-  } else {
-    spec done = machine.runs_begun_by(time)
-    prove done <= found.size
-    prove every at in 0..done { machine.runs[at].end is some(end) and end <= time }
-    prove every at in done..found.size { machine.runs[at].start > time }
-    prove may_be_off(found, done)
-  }
+  if machine.position(time) is none { prove may_be_off(found, machine.runs_begun_by(time)) }
 }
 
+// Later recordings, with narrower spans, give a placement that's no wider.
 proof fn time_only_narrows(
   machines: [Machine],
   index: Size,
@@ -70,13 +61,5 @@ proof fn time_only_narrows(
   spec machine = machines[index]
   spec wide = recordings(machine, index, then, before)
   spec narrow = recordings(machine, index, now, after)
-  prove wide.size == machine.runs_begun_by(then)
-  prove wide.size <= narrow.size
-  prove every at, recording in wide { is_no_wider(narrow[at].span, recording.span) }
-  prove every at, recording in wide {
-    if at < wide.size - 1 { recording.stopped_at is not none }
-  }
-
-  prove follow(narrow, wide)
   placements_never_widen(wide, narrow)
 }

@@ -45,7 +45,6 @@ proof fn some_line_fits(fit: Fit, slopes: Slopes) {
   claim any line: Line { fit.allows(line) }
 
   spec slope = slopes.low.ratio()
-  slopes.has_its_ends()
   if not fit.ceilings.is_empty() {
     prove fit.allows(through(fit.ceilings[first_touched(fit.ceilings, slope)], slope))
   } else if not fit.floors.is_empty() {
@@ -71,6 +70,5 @@ pub proof fn limits_need_both_ways(fit: Fit, from: Span, to: Span) {
 
     spec lowered = Line { ..line, lift: min(line.lift, run * to.first - rise * from.first - 1) }
     prove not maps_into(raised, from, to) and not maps_into(lowered, from, to)
-    prove not fit.allows(raised) and not fit.allows(lowered)
   }
 }
