@@ -9,6 +9,12 @@
   its run number would need some other way to name its counters uniquely.
 - **May a chain pass through a run that wasn't recording at the time?** It may. Each fit still
   holds the readings of just one run at each end, and extending a steady counter's line is sound.
+- **Should a contradiction withhold every range?** It does, for a marker that reaches one of its
+  counters. Exchanges can't show which counter was unsteady, so a range that came by another route
+  might be wrong. The price is that one bad machine silences all that are linked to it.
+- **Is a limit unknown if only an absurd speed sets it?** It's printed. In a link's first few
+  messages, one end of a drift or a range may rest only on the assumption that no counter is over
+  2^32 times as fast as another. That number is true but huge, and the other end is still useful.
 
 ## Rules that must always hold
 1. While clock speeds stay constant, the sample that a workstation was really recording when a

@@ -54,27 +54,52 @@ A message can't arrive before it's sent. So each one gives a point that the line
 counters has to pass under or over, and nothing else is assumed about delays or nominal rates. A
 node keeps the few points that matter (src/fit.stet), filed by the runs that they were read in
 (src/atlas.stet), and passes new ones on to its neighbors (src/node.stet). It carries a marker along
-every route, and keeps the overlap (src/chain.stet). src/simulation.stet is the network.
+every route, and keeps the overlap (src/chain.stet). src/simulation.stet is the network, and
+src/findings.stet and src/placement.stet match a node's ranges with each machine's recordings.
 
 Every node learns about every link, so it suits a studio and not hundreds of machines. Eight hours
 with 1,000 markers took 12 s for a row of 64 machines, and 21 s for 16 that are all linked. One hour
 for 32 that are all linked took a minute and 300 MB.
 
 ## What's proved
-These hold for any steady speeds (up to 2^32 times apart), any offsets and any delays, provided
-that the nodes are given their counters' true readings. They're about calls that return.
-- Every range that a node works out contains the true sample, over any number of links, and its
-  routes never disagree.
+Every proof is about calls that return. It isn't proved that the program ends, or never panics.
+
+**Of a node,** for any steady speeds (up to 2^32 times apart), any offsets and any delays, provided
+that the nodes are given their counters' true readings:
+- Every range that it works out contains the true sample, over any number of links, and it never
+  reports a contradiction.
 - Receiving a valid message never widens or loses a range, over any number of links.
-- A restart moves a node to a counter that it has never used, and a pair of readings changes only
-  the fits between the two runs that they came from.
-- A fit allows exactly the lines that its messages allow. Once they've gone both ways, its range for
-  one link is the narrowest that covers those lines. If they contradict each other, it gives none.
-- Choosing among a machine's runs never leaves out a possible position.
+
+**Of a node,** whatever it's given:
+- It answers every ping, and takes in every message and all of its news. For each pair of runs, it
+  allows exactly the lines that the messages between those two runs allow. A restart moves it to a
+  run that it has never used.
+- Its range on a neighbor is no wider than the messages that it has heard of force it to be.
+- It gives no range if the position reaches a counter whose exchanges contradict each other, and the
+  exchanges that it blames really do.
+- Its log leaves out nothing that it knows, and a message has all of the log that its neighbor
+  hasn't acknowledged.
+
+**Of a marker's rows,** before they're printed, for any scenario, seed and `--until`:
+- If a machine was recording, it has a row for that run, whose range has the true sample or is `?`.
+  So "not recording" is right. A row with no note is the machine's only one, and it was recording.
+- As the session goes on, no row widens, and a run that's been ruled out stays out. Only a run that
+  has begun since can add a row.
+- A row is no wider than its node's range, and is `?` just when the node has none.
+- The rows are worked out from just the starts and stops that have already happened.
+- The simulation gives its nodes only true readings, and never meets a contradiction. That rests on
+  one rule that's checked on every reading: a node has been told of each of its restarts.
+
+Here the true sample is the simulated counter's, which is proved to count steadily from each start,
+at its rate and drift (src/truth.stet).
 
 ## What's only tested
-- That news reaches every node, despite lost, repeated and reordered messages.
-- That "not recording" and a row with no note are right, and that a run that's been ruled out stays
-  out. Random studios are compared with the truth for these, and again for the first two rules above.
-- Matching a node's ranges with each machine's recordings (src/findings.stet).
-- Reading scenarios, the simulated counters and network, the drift in ppm, and printing the report.
+- That news reaches every node, despite lost, repeated and reordered messages, and that it stops
+  being sent once it's acknowledged. Nodes trust each other's acknowledgments.
+- That the simulation places every marker, and sends, delays and loses messages as the scenario
+  says. One that delivered nothing would meet the proofs, with `?` in its rows.
+- The Clocks table. Random studios compare each printed drift and offset with the truth. Only the
+  arithmetic that rounds a drift down or up is proved.
+- Printing a marker's rows, which random studios also compare with the truth.
+- That a whole report made with `--until` is the same whatever was going to happen next.
+- Reading scenarios, the command line and the exit codes.

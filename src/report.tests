@@ -83,6 +83,12 @@ test "messages that only go one way give no drift and no offset" {
   expect clock_rows(report_until(scenario, 10s)) == [["a", "1", "b", "1", "?", "?"]]
 }
 
+test "a limit that rests only on the greatest speed is printed in full" {
+  scenario = parse("session 10s\nmachine a\nmachine b\nlink a b --loss 50")
+  expect clock_rows(report_until(scenario, 1s, seed: 2))[0][4..].join(" ")
+    == "-989.120 to +4294967295000000.000 -112248970254835 to 16"
+}
+
 test "a link's rows are for its own two machines, in order of their runs" {
   scenario = parse("""
     session 30s
