@@ -86,7 +86,6 @@ that the nodes are given their counters' true readings:
 - As the session goes on, no row widens, and a run that's been ruled out stays out. Only a run that
   has begun since can add a row.
 - A row is no wider than its node's range, and is `?` just when the node has none.
-- The rows are worked out from just the starts and stops that have already happened.
 - The simulation gives its nodes only true readings, and never meets a contradiction. That rests on
   one rule that's checked on every reading: a node has been told of each of its restarts.
 
@@ -101,5 +100,6 @@ at its rate and drift (src/truth.stet).
 - The Clocks table. Random studios compare each printed drift and offset with the truth. Only the
   arithmetic that rounds a drift down or up is proved.
 - Printing a marker's rows, which random studios also compare with the truth.
-- That a whole report made with `--until` is the same whatever was going to happen next.
+- That a whole report made with `--until` is the same whatever was going to happen next. Only the
+  list of a machine's recordings is proved to leave out the starts and stops that are still to come.
 - Reading scenarios, the command line and the exit codes.
