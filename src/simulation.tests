@@ -75,3 +75,17 @@ test "a message takes its own direction's delay, and anything up to the jitter m
 
   expect times == Set.of([0, 1, 2, 3].map(jitter => (wire + 1) * 10_000_000 + jitter))
 }
+
+// With no drift and no jitter, every exchange narrows the speed a little, so each one is news.
+test "the pings to a machine that's off don't grow with the session" {
+  simulation = played("""
+    session 10m
+    machine a
+    machine b
+    machine late --start 10m
+    link a b
+    link a late
+    """)
+
+  expect simulation.nodes[0].ping(2, 0).news.size <= 50
+}
