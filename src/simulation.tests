@@ -1,6 +1,8 @@
+import random
 import ./chain { locate }
 import ./counters { Counter }
 import ./fit { Span }
+import ./helpers { random_scenario }
 import ./scenario { parse }
 
 fn played(text: Str, seed: Int = 1) -> Simulation {
@@ -88,4 +90,17 @@ test "the pings to a machine that's off don't grow with the session" {
     """)
 
   expect simulation.nodes[0].ping(2, 0).news.size <= 50
+}
+
+// A machine that has acknowledged nothing is sent all that a node has stored. Each link here
+// carries up to 800 messages, and a pair of runs has two fits.
+test "what a node stores and sends is limited by the runs that it knows of" (seed: Int) {
+  var rng = random.new(seed)
+  var simulation =
+    Simulation.new(Scenario { ..parse(random_scenario(edit rng)), interval: 100ms }, seed)
+  simulation.run_until(20s)
+  stranger = simulation.nodes.size
+  for node in simulation.nodes {
+    expect node.ping(stranger, 0).news.size <= 30 * node.atlas.fits.size
+  }
 }
