@@ -90,3 +90,10 @@ pub fn Atlas.learn(edit self, trip: Trip) -> Bool {
     @fits.get_or_insert(backward, Fit.new()).add_inbound(sent.sample, received.sample)
   narrowed_forward or narrowed_backward
 }
+
+// Whether the trip gave one of the few points that its fit still keeps.
+pub fn Atlas.keeps(self, trip: Trip) -> Bool {
+  Trip { sent, received } = trip
+  @fits.get(Pair { from: sent.counter, to: received.counter }) is some(fit)
+    and fit.keeps_outbound(sent.sample, received.sample)
+}

@@ -102,6 +102,11 @@ pub fn Fit.add_inbound(edit self, sent: Sample, received: Sample) -> Bool {
   narrow(edit @slopes, edit @floors, edit @ceilings, Point { x: received + 1, y: sent }.turned())
 }
 
+// Whether a message from x to y gave one of the few points that this fit still keeps.
+pub fn Fit.keeps_outbound(self, sent: Sample, received: Sample) -> Bool {
+  @ceilings.has(Point { x: sent, y: received + 1 })
+}
+
 spec fn is_between(line: Line, slopes: Slopes?, near: [Point], far: [Point]) -> Bool {
   slopes is some(range)
     and range.has(line.slope)

@@ -8,6 +8,7 @@ import ./ceilings { Line }
 import ./chain { locate }
 import ./counters { Counter, Reading, Trip, World }
 import ./fit { Fit, Sample, Span, limits_need_both_ways, maps_into }
+import ./logbook { Logbook }
 
 pub type Kind = ping | reply
 
@@ -15,20 +16,20 @@ pub data Message {
   kind: Kind,
   sent: Reading,
   news: List<Trip>,  // the end of the sender's log, from where the receiver last acknowledged
-  log_size: Size,    // the size of the sender's log
-  heard: Size,       // how much of the receiver's log the sender has
+  logged: Size,      // how many trips the sender has ever logged
+  heard: Size,       // how far the sender has got in the receiver's log
 }
 
 data Neighbor {
-  acknowledged: Size = 0,  // how much of our log it's known to have
-  heard: Size = 0,         // how much of its log we have
+  acknowledged: Size = 0,  // how far it's known to have got in our log
+  heard: Size = 0,         // how far we've got in its log
 }
 
 // All of this is saved with the recordings, so it survives a restart.
 pub type Node {
   pub readonly counter: Counter,
   pub readonly atlas: Atlas,
-  log: List<Trip> = [],  // the trips that were news, in the order that they came
+  log: Logbook,
   neighbors: Map<Size, Neighbor> = Map(),
   // Every trip that it has seen or been told of, whether or not it was news.
   pub readonly history: ProofOnly<List<Trip>> = proof_only([]),
@@ -36,7 +37,7 @@ pub type Node {
   // No trip is ignored, and none is fitted to runs that it wasn't read in.
   claim @atlas.reflects(@history)
   // The log, which is what it passes on, leaves out nothing that it knows.
-  claim @atlas.reflects(@log)
+  claim @atlas.reflects(@log.trips())
 
 pub spec fn Message.is_true_of(self, world: World) -> Bool {
   every trip in @news { world.permits(trip) }
@@ -50,22 +51,20 @@ pub spec fn Message.is_valid(self, world: World, received: Reading) -> Bool {
 }
 
 pub spec fn Node.is_true_of(self, world: World) -> Bool {
-  @atlas.is_true_of(world) and every trip in @log { world.permits(trip) }
+  @atlas.is_true_of(world) and every trip in @log.trips() { world.permits(trip) }
 }
 
 // Whether the message has all of this node's log that `machine` hasn't acknowledged.
 pub spec fn Node.is_news_for(self, machine: Size, message: Message) -> Bool {
   acknowledged = @neighbors.get(machine)?.acknowledged else 0
-  message.log_size == @log.size
-    and acknowledged <= @log.size
-    and message.news == @log[acknowledged..]
+  message.logged == @log.added and @log.ends_with(acknowledged, message.news)
 }
 
 pub fn Node.new(machine: Size) -> Node {
   claim result.counter == Counter { machine, run: 1 } and result.history.is_empty()
   claim every world: World { result.is_true_of(world) }
 
-  Node { counter: Counter { machine, run: 1 }, atlas: Atlas.new() }
+  Node { counter: Counter { machine, run: 1 }, atlas: Atlas.new(), log: Logbook.new() }
 }
 
 // The counter was reset, so from now on its readings belong to a counter that's never been used.
@@ -92,6 +91,7 @@ pub fn Node.ping(self, machine: Size, now: Sample) -> Message {
 // Takes in a message, and returns the reply if it was a ping. `now` is this node's counter.
 pub fn Node.receive(edit self, message: Message, now: Sample) -> Message? {
   require message.sent.counter.machine != @counter.machine
+  require message.heard <= @log.added  // A neighbor can't have got past the end of the log.
   claim @counter == (old self).counter
 
   // It takes in the message's own trip, and all of its news.
@@ -119,7 +119,7 @@ pub fn Node.receive(edit self, message: Message, now: Sample) -> Message? {
 
   sender = message.sent.counter.machine
   edit neighbor = @neighbors.get_or_insert(sender, Neighbor {})
-  neighbor.heard = max(neighbor.heard, message.log_size)
+  neighbor.heard = max(neighbor.heard, message.logged)
   neighbor.acknowledged = max(neighbor.acknowledged, message.heard)
 
   if message.kind is :ping { @message(:reply, sender, now) } else { none }
@@ -134,11 +134,13 @@ fn Node.learn(edit self, trips: [Trip]) {
   }
 
   for trip in trips {
-    invariant @atlas.reflects(@history) and @atlas.reflects(@log)
+    invariant @atlas.reflects(@history) and @atlas.reflects(@log.trips())
 
-    if @atlas.learn(trip) { @log.push(trip) }
+    if @atlas.learn(trip) { @log.add(trip) }
     @history = proof_only(@history + [trip])
   }
+
+  @log.trim(hint: @atlas)
 }
 
 fn Node.message(self, kind: Kind, machine: Size, now: Sample) -> Message {
@@ -146,8 +148,8 @@ fn Node.message(self, kind: Kind, machine: Size, now: Sample) -> Message {
   Message {
     kind,
     sent: @reading(now),
-    news: @log[neighbor.acknowledged..],
-    log_size: @log.size,
+    news: @log.since(neighbor.acknowledged),
+    logged: @log.added,
     heard: neighbor.heard,
   }
 }

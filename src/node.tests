@@ -82,9 +82,9 @@ test "news is sent until it's acknowledged, and then no more" {
   studio.ping(:desk, :booth)  // This one is never delivered.
   expect studio.nodes[0].ping(1, 10).news.size == 2
 
-  before = studio.nodes[0].log.size
+  before = studio.nodes[0].log.added
   studio.exchange(:desk, :booth, delay: 5)
-  expect studio.nodes[0].ping(1, 20).news == studio.nodes[0].log[before..]
+  expect studio.nodes[0].ping(1, 20).news == studio.nodes[0].log.since(before)
 }
 
 test "a late message doesn't take back an acknowledgment" {
@@ -95,7 +95,7 @@ test "a late message doesn't take back an acknowledgment" {
   acknowledged = studio.nodes[0].neighbors[1].acknowledged
   studio.deliver(studio.in_flight.remove(0))
   expect acknowledged > 0
-  expect studio.nodes[0].ping(1, 20).news == studio.nodes[0].log[acknowledged..]
+  expect studio.nodes[0].ping(1, 20).news == studio.nodes[0].log.since(acknowledged)
 }
 
 test "a ping from before a restart is filed under the run that sent it" {
@@ -104,7 +104,7 @@ test "a ping from before a restart is filed under the run that sent it" {
   studio.nodes[0].restart()
   studio.started[0] = 0
   for _ in 0..2 { studio.deliver(studio.in_flight.remove(0)) }
-  expect studio.nodes[0].log
+  expect studio.nodes[0].log.since(0)
       .map(trip => (trip.sent.counter, trip.received.counter))
       .sorted_by(pair => pair.0.machine)
     == [

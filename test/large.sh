@@ -41,3 +41,19 @@ marker last --on far --at 2400h
 END
 "$PROGRAM" extremes > report
 check_ranges 6 150000000 < report
+
+# With no drift and no jitter, every exchange is news, and one machine is off for nearly all of it.
+# This takes about a second.
+cat > quiet <<'END'
+session 24h
+machine desk
+machine booth
+machine stage
+machine late --start 23h
+link desk booth
+link booth stage
+link desk late
+marker last --on late --at 23h30m
+END
+timeout 30 "$PROGRAM" quiet > report
+check_ranges 4 100 < report
