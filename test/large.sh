@@ -57,3 +57,15 @@ marker last --on late --at 23h30m
 END
 timeout 30 "$PROGRAM" quiet > report
 check_ranges 4 100 < report
+
+# Two machines restart in turn 1,000 times, so a late marker is 1,000 fits away from the first run.
+# This takes about a second.
+{
+  printf 'session 8h\nmachine m0\nmachine m1 --drift 20\nlink m0 m1 --jitter 2ms\n'
+  for i in $(seq 1 1000); do
+    echo "restart m$((i % 2)) --at $((i * 28))s"
+    echo "marker k$i --on m0 --at $((i * 28 + 14))s"
+  done
+} > restarts
+timeout 30 "$PROGRAM" restarts > report
+check_ranges 2000 200 < report
