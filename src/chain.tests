@@ -1,3 +1,4 @@
+import random
 import ./helpers { link, trip }
 
 const desk = Counter { machine: 0, run: 1 }
@@ -82,4 +83,28 @@ test "a contradiction between other machines only matters once the marker reache
 
   link(edit atlas, desk, stage, offset: 0, delay: 10)
   expect locate(atlas, marker) fails Contradiction.exchanges(Pair { from: stage, to: booth })
+}
+
+// Each counter is linked to one or two of the few before it, as runs are that overlap in time.
+// Going over every fit for each step of the way would be far too slow for a test.
+test "a marker reaches thousands of counters quickly, in whatever order they were linked" {
+  var rng = random.new(each(1..=3))
+  counters = List.filled_by(30_000, machine => Counter { machine, run: 1 })
+  var links = List<(Int, Int)>()
+  for later in 1..counters.size {
+    for _ in 0..rng.between(1, 2) {
+      links.push((rng.between(max(later - 3, 0), later - 1), later))
+    }
+  }
+
+  rng.shuffle(edit links)
+  var atlas = Atlas.new()
+  for (a, b) in links {
+    link(edit atlas, counters[a], counters[b], offset: 0, delay: rng.below(4))
+  }
+
+  spans = locate(atlas, Reading { counter: counters[rng.below(counters.size)], sample: 24_000 })
+  expect counters.all(
+    counter => spans.get(counter) is some(span) and span.first <= 24_000 <= span.last
+  )
 }
