@@ -97,3 +97,13 @@ pub fn Atlas.keeps(self, trip: Trip) -> Bool {
   @fits.get(Pair { from: sent.counter, to: received.counter }) is some(fit)
     and fit.keeps_outbound(sent.sample, received.sample)
 }
+
+// The pairs that have a fit, by the counter that they translate from.
+pub fn Atlas.pairs_from(self) -> Map<Counter, List<Pair>> {
+  claim every pair, _ in @fits { result.get(pair.from) is some(pairs) and pairs.has(pair) }
+  claim every _, pairs in result {
+    every pair in pairs { @fits.has(pair) }
+  }
+
+  @fits.keys().group_by(pair => pair.from)
+}

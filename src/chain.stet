@@ -1,4 +1,6 @@
 // Carries a position from fit to fit, to reach counters that are several links away.
+part proofs/chain
+
 import ./atlas { Atlas, Pair }
 import ./counters { Counter, Instant, Reading, World, true_spans_overlap, truth_is_carried }
 import ./fit { Fit, Span, knowing_more_never_widens }
@@ -60,6 +62,8 @@ spec fn are_justified(spans: Spans, atlas: Atlas, origin: Reading) -> Bool {
 // The answer is the overlap of every route's. Picking one route, such as the shortest, would let a
 // new exchange switch to a worse one.
 pub fn locate(atlas: Atlas, origin: Reading) -> Spans {
+  claim terminates
+
   // The true position is in every span.
   claim every world: World {
     every instant: Instant {
@@ -85,25 +89,38 @@ pub fn locate(atlas: Atlas, origin: Reading) -> Spans {
     atlas.fits.get(pair) is some(fit) and fit.is_contradicted()
   }
 
-  var spans = Spans(), is_settled = false
+  // A fit is only looked at again if the span that it starts from has narrowed.
+  spec fits = atlas.fits.entry_list()
+  pairs_from = atlas.pairs_from()
+  var spans = Spans(), stale = Set<Pair>()
   spans[origin.counter] = Span { first: origin.sample, last: origin.sample }
-  while not is_settled {
+  if pairs_from.get(origin.counter) is some(pairs) { stale.extend(pairs) }
+  while not stale.is_empty() {
+    decreases (total_slack(fits, spans), stale.size)
     invariant confines(spans, origin.counter, Span { first: origin.sample, last: origin.sample })
-    invariant if is_settled { are_settled(spans, atlas, origin) }
+    invariant every pair, fit in atlas.fits { stale.has(pair) or is_used_up(pair, fit, spans) }
+    invariant every pair in stale { atlas.fits.has(pair) }
+    invariant are_justified(spans, atlas, origin)
 
-    is_settled = true
-    for pair, fit in atlas.fits {
-      invariant if is_settled {
-        every done, its_fit in atlas.fits { _rest.has(done) or is_used_up(done, its_fit, spans) }
+    spec slack_before = total_slack(fits, spans)
+    round = replace(edit stale, Set())
+    for pair in round {
+      invariant every other, fit in atlas.fits {
+        _rest.has(other) or stale.has(other) or is_used_up(other, fit, spans)
       }
 
+      invariant every other in stale { atlas.fits.has(other) }
       invariant are_justified(spans, atlas, origin)
+      invariant total_slack(fits, spans) + min(stale.size, 1) <= slack_before
 
-      match carry(edit spans, pair, fit) {
+      spec before = spans
+      match carry(edit spans, pair, atlas.fits[pair]) {
         :unchanged => {}
-        :narrowed => is_settled = false
+        :narrowed => if pairs_from.get(pair.to) is some(onward) { stale.extend(onward) }
         :contradicted(why) => fail why
       }
+
+      proof narrowing_takes_up_slack(fits, before, spans, pair)
     }
   }
 
@@ -116,7 +133,13 @@ type Progress = unchanged | narrowed | contradicted(Contradiction)
 fn carry(edit spans: Spans, pair: Pair, fit: Fit) -> Progress {
   claim are_within(spans, old spans)
   claim if result is :contradicted(:exchanges(blamed)) { blamed == pair and fit.is_contradicted() }
-  claim if result is :unchanged { identical(spans, old spans) and is_used_up(pair, fit, spans) }
+  claim if result is :unchanged { identical(spans, old spans) }
+  claim if result is :narrowed { spans.get(pair.to) != (old spans).get(pair.to) }
+  claim every counter: Counter {
+    counter == pair.to or spans.get(counter) == (old spans).get(counter)
+  }
+
+  claim if result is not :contradicted(_) and pair.from != pair.to { is_used_up(pair, fit, spans) }
   claim every world: World {
     every instant: Instant {
       if fit.allows(world.relation(pair.from, pair.to)) and are_true(old spans, world, instant) {
