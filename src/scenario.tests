@@ -70,3 +70,11 @@ test "a machine is off from the instant it stops, even for a marker on an earlie
 test "the last of a repeated option counts" {
   expect parse("session 1m --interval 2s --interval 3s").interval == 3s
 }
+
+test "two restarts at the same instant may come in either order" {
+  quick = "restart a --at 5s"
+  slow = "restart a --at 5s --down 1s"
+  restarts = each("{quick}\n{slow}", "{slow}\n{quick}")
+  expect parse("session 9s\nmachine a\n{restarts}").machines[0].runs
+    == [Run { start: 0s, end: 5s }, Run { start: 5s, end: 5s }, Run { start: 6s }]
+}
