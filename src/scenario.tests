@@ -1,3 +1,4 @@
+import random
 import ./machine { Run }
 
 const sample = """
@@ -77,4 +78,40 @@ test "two restarts at the same instant may come in either order" {
   restarts = each("{quick}\n{slow}", "{slow}\n{quick}")
   expect parse("session 9s\nmachine a\n{restarts}").machines[0].runs
     == [Run { start: 0s, end: 5s }, Run { start: 5s, end: 5s }, Run { start: 6s }]
+}
+
+// What the lines describe, with machines given by name. It's none if they're refused.
+fn meaning(lines: [Text]) -> Set<Text>? {
+  scenario = parse(lines.join("\n")) catch _ { return none }
+  names = scenario.machines.map(machine => machine.name)
+  var facts = Set<Text>()
+  for machine in scenario.machines {
+    for at, run in machine.runs {
+      facts.add("{machine.name} run {at}: {run.start} {run.end else 1h}")
+    }
+  }
+
+  for link in scenario.links {
+    facts.add("link {names[link.out.from]} {names[link.out.to]}")
+  }
+
+  for marker in scenario.markers { facts.add("marker {names[marker.machine]} {marker.time}") }
+  facts
+}
+
+// There are so few times and machines that lines often tie or clash.
+test "the order of a scenario's lines doesn't change what it means" (seed: Int) {
+  var rng = random.new(seed)
+  var lines: List<Text> = ["session 2s", "machine m0", "machine m1 --start {rng.below(2)}s"]
+  for _ in 0..rng.below(6) {
+    lines.push(match rng.below(5) {
+      0 => "link m{rng.below(2)} m{rng.below(2)}"
+      1 => "marker x --on m{rng.below(2)} --at {rng.below(3)}s"
+      else => "restart m{rng.below(2)} --at {rng.below(3)}s --down {rng.below(3)}s"
+    })
+  }
+
+  expected = meaning(lines)
+  rng.shuffle(edit lines)
+  expect meaning(lines) == expected
 }
