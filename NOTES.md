@@ -31,6 +31,8 @@
 - A machine is on from the instant it starts, and off from the instant it stops. A marker placed at
   a restart with no downtime is in the new run.
 - A restart keeps the machine's rate and drift.
+- A machine may restart more than once at one instant, if at most one of those has any downtime.
+  That one comes last, and the runs in between are empty.
 - A message that reaches a machine while it's off is lost. One that was sent before a restart and
   arrives after it is used, for the runs in which it was sent and received.
 - A restart can add a row to an earlier marker, if the exchanges can't show which side of the

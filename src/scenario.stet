@@ -45,14 +45,15 @@ data MarkerOptions { on: Name, at: Time }
 
 Statement is cli.Cli
 
-// Each statement is applied after all that it can depend on.
-fn Statement.order(self) -> (Int, Duration) {
+// Each statement is applied after all that it can depend on. Of two restarts at one instant, the
+// quicker goes first, since the machine has to be on again for the other.
+fn Statement.order(self) -> (Int, Duration, Duration) {
   match self {
-    :session(_, _) => (0, 0s)
-    :machine(_, _) => (1, 0s)
-    :link(_, _, _) => (2, 0s)
-    :restart(_, options) => (3, options.at)
-    :marker(_, options) => (4, options.at)
+    :session(_, _) => (0, 0s, 0s)
+    :machine(_, _) => (1, 0s, 0s)
+    :link(_, _, _) => (2, 0s, 0s)
+    :restart(_, options) => (3, options.at, options.down)
+    :marker(_, options) => (4, options.at, 0s)
   }
 }
 
