@@ -71,6 +71,7 @@ pub fn Logbook.trim(edit self, hint: Atlas) {
   // A trip is only dropped if it's no news to an atlas of trips that stay.
   var known = Atlas.new(), kept = List<Entry>()
   for entry in @entries {
+    // It knows no more than the hinted trips show, and all of those stay.
     invariant every pair: Pair {
       every line: Line {
         if is_left_by_hinted(@entries, hint, pair, line) { known.allows(pair, line) }

@@ -51,7 +51,6 @@ pub fn Slopes.under(self, pivot: Point, point: Point) -> Slopes? {
   } by {
     compares_with_chord(slope, pivot, point)
     order_is_transitive(@low.ratio(), slope, chord(pivot, point))
-    order_is_transitive(slope, @high.ratio(), chord(pivot, point))
     order_is_transitive(chord(pivot, point), @low.ratio(), slope)
     order_is_transitive(chord(pivot, point), slope, @high.ratio())
   }

@@ -86,8 +86,5 @@ proof fn relation_compares(
 
   // Time cancels out, so the line's height above (x, y) depends only on the two leads.
   prove line.slope.rise * x + line.lift - line.slope.run * y
-      == y_lead * world.motion(from).line.slope.rise
-        - x_lead * world.motion(to).line.slope.rise by {
-    unfold world.relation(from, to)
-  }
+    == y_lead * world.motion(from).line.slope.rise - x_lead * world.motion(to).line.slope.rise
 }
