@@ -15,6 +15,19 @@
 - **Is a limit unknown if only an absurd speed sets it?** It's printed. In a link's first few
   messages, one end of a drift or a range may rest only on the assumption that no counter is over
   2^32 times as fast as another. That number is true but huge, and the other end is still useful.
+- **Should a range with just one known end be shown?** It's `?`, and isn't carried further. So a
+  ring of links that each work in one direction says "no exchanges bound it", although together they
+  do. The alternative is to carry each end of a range separately.
+- **May a restart make an earlier answer less sure?** It may. A row with no note can gain one, and a
+  second row that's `?` until the new run has had exchanges. The node could instead remember that
+  it had already ruled that run out.
+- **Must all news be passed on at once?** It is, so that ranges are as narrow as they can be. With
+  no drift and no jitter every exchange is news, which makes a large studio some 25 times slower.
+  Passing it on less often would cure that, but distant ranges would lag behind.
+- **Must a node cope with faults that the simulation never makes?** It doesn't. It panics on an
+  acknowledgment past the end of its log, since ignoring one could hide lost news. And if unsteady
+  counters make a loop of links disagree by a few samples, a very wide range shrinks by just that
+  much each time around, so the node can take very long to answer.
 
 ## Rules that must always hold
 1. While clock speeds stay constant, the sample that a workstation was really recording when a
@@ -40,6 +53,8 @@
 - A scenario is refused if it repeats a machine, a link or the session line, links a machine to
   itself, has a marker or a restart on a machine that's off, or has a time after the session's end.
   Markers may share a name. If a line repeats an option, the last one counts.
+- A link's luck for a seed goes by its place among the link lines. To see what one more link adds,
+  put it last.
 - Markers are reported in order of time, and machines in the scenario's order.
 - A bound that's over 2^48 samples from the start of a run is reported as unknown.
 - Nodes don't recover from a change of speed, which the simulation never makes. If a marker reaches

@@ -47,19 +47,22 @@ A *run* lasts from one start of a machine to its next restart, and its counter b
 Clocks, the drift is how much faster `to` is than `from`, beyond what their rates explain, and the
 offset is where sample 0 of `from` falls on `to`. A marker's range includes both `first` and `last`.
 A marker near a restart gets a row for each run that it could be in, with the note "if this run was
-recording". A `?` means that the exchanges set no bound. The nodes never see the true columns.
+recording". A `?` means that the node found no range with both a first and a last sample. That takes
+a route whose links have each carried messages both ways. The nodes never see the true columns.
 
 ## How it works
 A message can't arrive before it's sent. So each one gives a point that the line relating two
 counters has to pass under or over, and nothing else is assumed about delays or nominal rates. A
 node keeps the few points that matter (src/fit.stet), filed by the runs that they were read in
-(src/atlas.stet), and passes new ones on to its neighbors (src/node.stet). It carries a marker along
-every route, and keeps the overlap (src/chain.stet). src/simulation.stet is the network, and
-src/findings.stet and src/placement.stet match a node's ranges with each machine's recordings.
+(src/atlas.stet), and passes new ones on to its neighbors (src/node.stet, src/logbook.stet). It
+carries a marker along every route, and keeps the overlap (src/chain.stet). src/simulation.stet is
+the network, and src/findings.stet and src/placement.stet match a node's ranges with each machine's
+recordings.
 
-Every node learns about every link, so it suits a studio and not hundreds of machines. Eight hours
-with 1,000 markers took 12 s for a row of 64 machines, and 21 s for 16 that are all linked. One hour
-for 32 that are all linked took a minute and 300 MB.
+Every node learns about every link, so it suits a studio and not hundreds of machines. With some
+drift and 2 ms of jitter, eight hours with 1,000 markers took 7 s for a row of 64 machines, and 8 s
+for 16 that are all linked. One hour for 32 that are all linked took 33 s and 56 MB. With no drift
+and no jitter, every exchange is news to every node, and the row of 64 took three minutes.
 
 ## What's proved
 Every proof is about calls that return. It isn't proved that the program ends, or never panics.
@@ -70,15 +73,17 @@ that the nodes are given their counters' true readings:
   reports a contradiction.
 - Receiving a valid message never widens or loses a range, over any number of links.
 
-**Of a node,** whatever it's given:
+**Of a node,** whether or not its messages are true. It panics on one that's from its own machine,
+or that acknowledges more than it has logged.
 - It answers every ping, and takes in every message and all of its news. For each pair of runs, it
   allows exactly the lines that the messages between those two runs allow. A restart moves it to a
   run that it has never used.
 - Its range on a neighbor is no wider than the messages that it has heard of force it to be.
 - It gives no range if the position reaches a counter whose exchanges contradict each other, and the
   exchanges that it blames really do.
-- Its log leaves out nothing that it knows, and a message has all of the log that its neighbor
-  hasn't acknowledged.
+- Its log leaves out nothing that it knows, even once it's trimmed, and a message has all of the log
+  that its neighbor hasn't acknowledged.
+- Working out a marker's ranges always comes to an end.
 
 **Of a marker's rows,** before they're printed, for any scenario, seed and `--until`:
 - If a machine was recording, it has a row for that run, whose range has the true sample or is `?`.
@@ -94,7 +99,10 @@ at its rate and drift (src/truth.stet).
 
 ## What's only tested
 - That news reaches every node, despite lost, repeated and reordered messages, and that it stops
-  being sent once it's acknowledged. Nodes trust each other's acknowledgments.
+  being sent once it's acknowledged. Nodes trust each other's acknowledgments, and no proof says
+  that they keep count of them rightly.
+- That a node's memory and messages don't keep growing with the session, and that a marker is placed
+  quickly after many restarts.
 - That the simulation places every marker, and sends, delays and loses messages as the scenario
   says. One that delivered nothing would meet the proofs, with `?` in its rows.
 - The Clocks table. Random studios compare each printed drift and offset with the truth. Only the
