@@ -1,6 +1,63 @@
 # Notes
 
 ## Open questions
+- **What if a loop of links disagrees over only part of a marker's range?** Each time around, it
+  trims a little from the range. If that soon stops, what's left is given, as it always was. If it
+  goes on, the marker is reported as contradicted, since steady clocks never do that and the end
+  may be billions of turns away. The alternative is to report every loop that trims a range at all.
+
+## Rules that must always hold
+1. While clock speeds stay constant, the sample that a workstation was really recording when a
+   marker was placed lies within the range that I'm given for it.
+2. Another valid exchange never widens a range.
+3. Readings from before a counter reset are never fitted together with readings from after it.
+4. A range between two neighbors is no wider than their exchanges force it to be.
+5. When the exchanges don't bound a position, or contradict each other, I'm told so, and I'm never
+   given a guess.
+6. If the clocks were steady and a log is true, every range contains the true sample, no
+   contradiction is reported, and another true message never widens a range.
+7. The order of a log's files and lines, and any repeats, never change the report.
+8. When a marker meets a contradiction I'm told so, and never given a range or "not recording" for
+   another machine.
+
+## Other rules
+- In a simulation, a marker's ranges come from what its own machine has heard by the end. News
+  that's still on its way doesn't count. In a log, every message counts for every marker.
+- A machine is on from the instant it starts, and off from the instant it stops. A marker placed at
+  a restart with no downtime is in the new run.
+- A restart keeps the machine's rate and drift.
+- A machine may restart more than once at one instant, if at most one of those has any downtime.
+  That one comes last, and the runs in between are empty.
+- A message that reaches a machine while it's off is lost. One that was sent before a restart and
+  arrives after it is used, for the runs in which it was sent and received.
+- A restart can add a row to an earlier marker, if the exchanges can't show which side of the
+  restart it was on. The rows that it already had don't widen.
+- A scenario is refused if it repeats a machine, a link or the session line, links a machine to
+  itself, has a marker or a restart on a machine that's off, or has a time after the session's end.
+  Markers may share a name. If a line repeats an option, the last one counts.
+- A link's luck for a seed goes by its place among the link lines. To see what one more link adds,
+  put it last.
+- A simulation reports markers in order of time, and machines in the scenario's order.
+- A bound that's over 2^48 samples from the start of a run is reported as unknown.
+- Nodes don't recover from a change of speed, which the simulation never makes. If a marker reaches
+  a counter whose exchanges contradict each other, or two routes disagree, a node names those
+  counters and gives no range at all, since it can't tell which one was unsteady.
+- A loop of links that disagrees by a few samples is reported promptly, however wide the range.
+- A log's report has machines in order of name, by code point. Clocks has a row for each pair of
+  runs with a message between them, from the earlier name, sorted by from, to and then their runs.
+  Markers are sorted by machine, run, sample and name.
+- In a log, a machine line with no rate says 48,000, so it clashes with one that gives another.
+- A machine that a log gives no runs has one, which is still recording. If its last run has a stop,
+  it's taken never to have started again.
+- Only a log's first mistake is reported. A missing stop is blamed on the first line that names a
+  later run, and a second rate or stop on the later line.
+- A marker is surely before a stop only if its whole range is below the stop's sample. That goes for
+  its own machine too, whose other runs can contradict it like any other's.
+- A mistake in a log is reported before an unknown name in `--without`, and lost output exits with 3
+  even if there's a contradiction.
+
+### Settled questions
+The owner has confirmed these answers.
 - **What exactly is a marker's position?** It's taken to be the sample that a machine's counter
   showed at the instant the marker was placed. The marker's own machine only knows that instant to
   within a sample, so even a perfect link gives a range of a few samples.
@@ -25,38 +82,4 @@
   no drift and no jitter every exchange is news, which makes a large studio some 25 times slower.
   Passing it on less often would cure that, but distant ranges would lag behind.
 - **Must a node cope with faults that the simulation never makes?** It doesn't. It panics on an
-  acknowledgment past the end of its log, since ignoring one could hide lost news. And if unsteady
-  counters make a loop of links disagree by a few samples, a very wide range shrinks by just that
-  much each time around, so the node can take very long to answer.
-
-## Rules that must always hold
-1. While clock speeds stay constant, the sample that a workstation was really recording when a
-   marker was placed lies within the range that I'm given for it.
-2. Another valid exchange never widens a range.
-3. Readings from before a counter reset are never fitted together with readings from after it.
-4. A range between two neighbors is no wider than their exchanges force it to be.
-5. When the exchanges don't bound a position, or contradict each other, I'm told so, and I'm never
-   given a guess.
-
-## Other rules
-- A marker's ranges come from what its own machine has heard by the end. News that's still on its
-  way doesn't count.
-- A machine is on from the instant it starts, and off from the instant it stops. A marker placed at
-  a restart with no downtime is in the new run.
-- A restart keeps the machine's rate and drift.
-- A machine may restart more than once at one instant, if at most one of those has any downtime.
-  That one comes last, and the runs in between are empty.
-- A message that reaches a machine while it's off is lost. One that was sent before a restart and
-  arrives after it is used, for the runs in which it was sent and received.
-- A restart can add a row to an earlier marker, if the exchanges can't show which side of the
-  restart it was on. The rows that it already had don't widen.
-- A scenario is refused if it repeats a machine, a link or the session line, links a machine to
-  itself, has a marker or a restart on a machine that's off, or has a time after the session's end.
-  Markers may share a name. If a line repeats an option, the last one counts.
-- A link's luck for a seed goes by its place among the link lines. To see what one more link adds,
-  put it last.
-- Markers are reported in order of time, and machines in the scenario's order.
-- A bound that's over 2^48 samples from the start of a run is reported as unknown.
-- Nodes don't recover from a change of speed, which the simulation never makes. If a marker reaches
-  a counter whose exchanges contradict each other, or two routes disagree, a node names those
-  counters and gives no range at all, since it can't tell which one was unsteady.
+  acknowledgment past the end of its log, since ignoring one could hide lost news.
