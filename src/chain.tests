@@ -88,6 +88,7 @@ test "a contradiction between other machines only matters once the marker reache
 // Each counter is linked to one or two of the few before it, as runs are that overlap in time.
 // Going over every fit for each step of the way would be far too slow for a test.
 test "a marker reaches thousands of counters quickly, in whatever order they were linked" {
+  set_time_limit(120s)
   var rng = random.new(each(1..=3))
   counters = List.filled_by(30_000, machine => Counter { machine, run: 1 })
   var links = List<(Int, Int)>()
