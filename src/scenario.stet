@@ -6,7 +6,7 @@ import ./machine { Drift, Machine, Rate, Time }
 pub type Interval = Time where it > 0s, "must be more than 0s"
 pub type Percent = Decimal(3)
 pub type Loss = Percent where 0 <= it <= 100
-type Name = Text where not it.chars.any(c => c.is_unsafe_to_print()), "has to be printable"
+pub type Name = Text where not it.chars.any(c => c.is_unsafe_to_print()), "has to be printable"
 
 // One direction of a link. Machines are given by their place in `Scenario.machines`.
 pub data Lane { from: Size, to: Size, delay: Time, jitter: Time, loss: Loss }
@@ -78,10 +78,9 @@ pub fn parse(text: Str) -> Scenario {
 fn read_lines(text: Str) -> List<Line> {
   var lines = List<Line>()
   for index, line in text.trim_prefix("\u{feff}").lines() {
-    words = line.words().list()
-    comment = words.find_where(word => word.starts_with("#")) else words.size
-    if comment == 0 { continue }
-    statement = cli.parse<Statement>("scenario", words[..comment]) catch e {
+    words = words_before_comment(line)
+    if words.is_empty() { continue }
+    statement = cli.parse<Statement>("scenario", words) catch e {
       fail Mistake { line: index + 1, message: "{e}" }
     }
 
@@ -89,6 +88,12 @@ fn read_lines(text: Str) -> List<Line> {
   }
 
   lines
+}
+
+pub fn words_before_comment(line: Str) -> List<Str> {
+  var words = line.words().list()
+  if words.find_where(word => word.starts_with("#")) is some(comment) { words.truncate(comment) }
+  words
 }
 
 fn Scenario.apply(edit self, statement: Statement) {

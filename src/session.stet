@@ -1,0 +1,171 @@
+// Reads the logs of a real session. Each line is written like a command, in any order.
+import cli
+import ./counters { Counter, Reading, Trip }
+import ./machine { Rate }
+import ./placement { Count }
+import ./scenario { Name, words_before_comment }
+
+pub data LogFile { name: Text, bytes: List<u8> }
+
+// Where something was said. The file is given by its place among those that were read.
+pub data Source { file: Size, line: Size }
+
+pub fn Source.describe(self, files: [LogFile]) -> Text { "{files[@file].name} line {@line}" }
+
+pub data Workstation {
+  name: Text,
+  rate: Rate,
+  stops: List<Count?>,  // one for each run, which is none if it's still recording
+}
+
+pub data Marker { reading: Reading, name: Text }
+
+// All but `sources` is sorted and has no repeats, so it doesn't depend on the order of the lines.
+pub data Session {
+  machines: List<Workstation>,
+  trips: List<Trip>,
+  markers: List<Marker>,
+  sources: Map<Trip, Source>,  // the first line that gave each trip
+}
+
+pub data Mistake { source: Source, message: Text }
+
+type Run = Int where 1 <= it <= 1 << 56
+type Sample = Int where 0 <= it <= 1 << 48
+
+type Statement =
+  | machine(name: Name, MachineOptions)
+  | message(from: Name, from_run: Run, sent: Sample, to: Name, to_run: Run, received: Sample)
+  | stop(machine: Name, run: Run, sample: Sample)
+  | marker(name: Name, machine: Name, run: Run, sample: Sample)
+
+data MachineOptions { rate: Rate = 48_000 }
+
+Statement is cli.Cli
+
+data Line { source: Source, statement: Statement }
+
+pub fn read_session(files: [LogFile]) -> Session {
+  lines = read_lines(files)
+  roster = Roster.of(lines)
+  var sources = Map<Trip, Source>(), markers = List<Marker>()
+  for Line { source, statement } in lines {
+    match statement {
+      :machine(_, _) => {}
+      :message(from, from_run, sent, to, to_run, received) => {
+        departure = roster.reading(from, from_run, sent, source)
+        arrival = roster.reading(to, to_run, received, source)
+        if from == to { refuse(source, "{from} can't send a message to itself") }
+        _ = sources.get_or_insert(Trip { sent: departure, received: arrival }, source)
+      }
+      :stop(machine, run, sample) => _ = roster.reading(machine, run, sample, source)
+      :marker(name, machine, run, sample) => {
+        markers.push(Marker { reading: roster.reading(machine, run, sample, source), name })
+      }
+    }
+  }
+
+  markers.sort_by(marker => (order(marker.reading), marker.name[..]))
+  markers.dedup()
+  trips = sources.keys().sorted_by(trip => (order(trip.sent), order(trip.received)))
+  Session { machines: roster.workstations(trips, markers), trips, markers, sources }
+}
+
+fn order(reading: Reading) -> (Int, Int, Int) {
+  (reading.counter.machine, reading.counter.run, reading.sample)
+}
+
+fn read_lines(files: [LogFile]) -> List<Line> {
+  var lines = List<Line>()
+  for index, file in files {
+    var source = Source { file: index, line: 0 }
+    for bytes in file.bytes.split('\n') {
+      source.line += 1
+      text = bytes.utf8() else refuse(source, "this isn't UTF-8 text")
+      words = words_before_comment(text.trim_prefix("\u{feff}"))
+      if words.is_empty() { continue }
+      statement = cli.parse<Statement>("log", words) catch e { refuse(source, "{e}") }
+      lines.push(Line { source, statement })
+    }
+  }
+
+  lines
+}
+
+// The machines and their stops, which every other line is checked against.
+type Roster { numbers: Map<Text, Size> = Map(), entries: List<Entry> = [] }
+
+data Entry {
+  name: Text,
+  rate: Rate,
+  stops: Map<Size, Count> = Map(),  // by run
+  open_run: Size = 1,               // the first run that has no stop
+}
+
+fn Roster.of(lines: [Line]) -> Roster {
+  var rates = Map<Text, Rate>()
+  for line in lines {
+    :machine(name, options) = line.statement else continue
+    rate = rates.get_or_insert(name, options.rate)
+    if rate != options.rate { refuse(line.source, "{name} already has a rate of {rate}") }
+  }
+
+  var roster = Roster {}
+  for name in rates.keys().sorted() {
+    roster.numbers[name] = roster.entries.size
+    roster.entries.push(Entry { name, rate: rates[name] })
+  }
+
+  for line in lines {
+    :stop(name, run, sample) = line.statement else continue
+    edit entry = roster.entries[roster.number(name, line.source)]
+    stop = entry.stops.get_or_insert(run, sample)
+    if stop != sample {
+      refuse(line.source, "run {run} of {name} already has a stop, at {stop}")
+    }
+
+    while entry.stops.has(entry.open_run) { entry.open_run += 1 }
+  }
+
+  roster
+}
+
+fn Roster.number(self, name: Str, source: Source) -> Size {
+  @numbers.get(name) else refuse(source, "there's no machine {name}")
+}
+
+fn Roster.reading(self, name: Str, run: Run, sample: Sample, source: Source) -> Reading {
+  machine = @number(name, source)
+  entry = @entries[machine]
+  if run > entry.open_run {
+    refuse(source, "{name} has a run {run}, but its run {entry.open_run} has no stop")
+  }
+
+  if entry.stops.get(run) is some(stop) and sample > stop {
+    refuse(source, "sample {sample} is past the stop of run {run} of {name}, at {stop}")
+  }
+
+  Reading { counter: Counter { machine, run }, sample }
+}
+
+// The run after a machine's last stop only exists if it's the first, or something was read in it.
+fn Roster.workstations(self, trips: [Trip], markers: [Marker]) -> List<Workstation> {
+  var last_runs = @entries.map(entry => max(entry.stops.size, 1))
+  for trip in trips {
+    include_run(edit last_runs, trip.sent.counter)
+    include_run(edit last_runs, trip.received.counter)
+  }
+
+  for marker in markers { include_run(edit last_runs, marker.reading.counter) }
+
+  List.filled_by(@entries.size, machine => {
+    Entry { name, rate, stops, .. } = @entries[machine]
+    Workstation { name, rate, stops: List.filled_by(last_runs[machine], at => stops.get(at + 1)) }
+  })
+}
+
+fn include_run(edit last_runs: [Int], counter: Counter) {
+  last_runs[counter.machine] = max(last_runs[counter.machine], counter.run)
+}
+
+fn refuse(source: Source, message: Str) -> never { fail Mistake { source, message } }
