@@ -16,6 +16,12 @@ pub fn Atlas.new() -> Atlas {
   Atlas {}
 }
 
+pub fn Atlas.of(trips: [Trip]) -> Atlas {
+  var atlas = Atlas.new()
+  for trip in trips { _ = atlas.learn(trip) }
+  atlas
+}
+
 // Whether every fit still allows the true line.
 pub spec fn Atlas.is_true_of(self, world: World) -> Bool {
   every pair, fit in @fits { fit.allows(world.relation(pair.from, pair.to)) }

@@ -7,7 +7,7 @@ import ./fit { Span }
 import ./machine { Machine, Time }
 import ./placement {
   Candidate, Placement, Recording, admits, are_numbered, follow, is_no_wider, is_possible,
-  may_be_off, place, placements_never_widen,
+  may_be_off, place, place_exactly, placements_never_widen,
 }
 import ./simulation { Placed, Simulation }
 import ./truth {
@@ -43,8 +43,7 @@ pub fn find(simulation: Simulation, placed: Placed) -> List<Placement> {
       return place_on(simulation.scenario.machines, index, simulation.now, spans)
     }
 
-    span = Span { first: origin.sample, last: origin.sample }
-    Placement { candidates: [Candidate { run: origin.counter.run, span }], is_certain: true }
+    place_exactly(origin.counter.run, origin.sample)
   })
 }
 

@@ -28,6 +28,17 @@ fn Recording.had_surely_not_stopped(self) -> Bool {
   @span is some(span) and span.last < stopped_at
 }
 
+// Two runs of one machine. The marker is surely before the earlier one's stop, and yet surely in or
+// after the later one.
+pub data Overlap { earlier: Size, later: Size }
+
+pub fn find_overlap(recordings: [Recording]) -> Overlap? {
+  earlier = try recordings.find_where(recording => recording.had_surely_not_stopped())
+  later = try recordings.find_last_where(recording => recording.had_surely_begun())
+  if earlier >= later { return none }
+  Overlap { earlier: recordings[earlier].run, later: recordings[later].run }
+}
+
 // The part of the span that was recorded, if any of it was.
 fn Recording.candidate(self) -> Candidate? {
   span = @span else return Candidate { run: @run, span: none }
@@ -131,6 +142,12 @@ pub fn place(recordings: [Recording]) -> Placement {
   }
 
   Placement { candidates, is_certain: earliest is not none and earliest == latest }
+}
+
+// The machine that a marker was placed on knows just where it is.
+pub fn place_exactly(run: Size, sample: Sample) -> Placement {
+  span = Span { first: sample, last: sample }
+  Placement { candidates: [Candidate { run, span }], is_certain: true }
 }
 
 // Whether it's right about a machine that was really at `truth`, which is none if it was off. So a

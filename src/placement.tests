@@ -43,3 +43,21 @@ test "a run that nothing reaches can't be ruled out" {
   expect in_two_runs(none, none) == perhaps([(1, none), (2, none)])
   expect in_two_runs(between(2000, 2010), none) == perhaps([(2, none)])
 }
+
+fn overlap_in(first: Span?, second: Span?, third: Span?) -> Overlap? {
+  find_overlap([
+    Recording { run: 1, stopped_at: 1000, span: first },
+    Recording { run: 2, stopped_at: 1000, span: second },
+    Recording { run: 3, stopped_at: none, span: third },
+  ])
+}
+
+test overlap_in {
+  between(5, 999), between(0, 5), none       => Overlap { earlier: 1, later: 2 }
+  between(5, 1000), between(0, 5), none      => none
+  between(5, 999), between(-1, 5), none      => none
+  between(5, 999), none, between(0, 5)       => Overlap { earlier: 1, later: 3 }
+  between(-9, -5), between(2000, 2005), none => Overlap { earlier: 1, later: 2 }
+  none, between(0, 5), between(0, 5)         => Overlap { earlier: 2, later: 3 }
+  none, none, between(0, 5)                  => none
+}
