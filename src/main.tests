@@ -3,7 +3,7 @@ import server/scenarios { CommandResult, run_command, write_file }
 
 // With no drift or jitter, a delay of 1 ms is 48 samples each way. Rounding adds a little, and so
 // does reaching past a run's first or last exchange.
-const session = """
+const scenario_text = """
   session 1m
   machine desk
   machine booth --start 2s
@@ -44,13 +44,13 @@ const whole_report = """
   """
 
 fn with_tool(scene: fn()) {
-  scenarios.run(main, autostart: false, files: [("session.txt", session)], scene)
+  scenarios.run(main, autostart: false, files: [("session.txt", scenario_text)], scene)
 }
 
 test "a report has every marker on every machine, from a file or standard input" with scenarios {
   with_tool(() => {
     expect run_command("session.txt") == CommandResult { stdout: "{whole_report}\n" }
-    expect run_command(each("", "-"), input: session)
+    expect run_command(each("", "-"), input: scenario_text)
       == CommandResult { stdout: "{whole_report}\n" }
   })
 }
@@ -77,7 +77,7 @@ test "a link that has carried nothing has no drift or offset" with scenarios {
 
 test "--seed changes the network's luck" with scenarios {
   with_tool(() => {
-    write_file("noisy.txt", session.replace("--delay 1ms", "--jitter 50ms"))
+    write_file("noisy.txt", scenario_text.replace("--delay 1ms", "--jitter 50ms"))
     expect run_command("noisy.txt") == run_command("noisy.txt --seed 1")
     expect run_command("noisy.txt") != run_command("noisy.txt --seed 2")
   })
@@ -104,5 +104,187 @@ test "an empty studio has nothing to report" with scenarios {
   with_tool(() => {
     expect run_command("", input: "session 0s")
       == CommandResult { stdout: "After 0s: 0 messages sent, 0 received\n" }
+  })
+}
+
+const desk_log = """
+  # What the desk heard
+  machine desk
+  machine booth
+  message booth 1 384034 desk 1 480020
+  message booth 1 4704250 desk 1 4800020
+  marker chorus desk 1 2400000
+  """
+
+const booth_log = """
+  machine booth --rate 48000
+  message desk 1 480000 booth 1 384034
+  message desk 1 4800000 booth 1 4704250
+  marker cough booth 1 1000000
+  """
+
+const two_logs_report = """
+  Clocks
+  from   run  to    run  drift (ppm)         offset (samples)
+  booth    1  desk    1  -55.090 to -44.905  95982 to 96009
+
+  Marker cough, placed on booth in run 1 at sample 1000000
+  machine  run    first     last  width
+  booth      1  1000000  1000000      1
+  desk       1  1095934  1095957     24
+
+  Marker chorus, placed on desk in run 1 at sample 2400000
+  machine  run    first     last  width
+  booth      1  2304108  2304132     25
+  desk       1  2400000  2400000      1
+  """
+
+test "--log reads its files, or standard input, as one log" with scenarios {
+  with_tool(() => {
+    write_file("desk.log", desk_log)
+    write_file("booth.log", booth_log)
+    expected = CommandResult { stdout: "{two_logs_report}\n" }
+    expect run_command(each("--log desk.log booth.log", "booth.log desk.log booth.log --log"))
+      == expected
+    expect run_command("--log", input: "{desk_log}\n{booth_log}") == expected
+    expect run_command("--log - desk.log -", input: booth_log) == expected
+    expect run_command("--log") == CommandResult {}
+  })
+}
+
+const restart_log = """
+  marker late desk 1 2000000
+  message stage 1 5980020 desk 1 3000020
+  message booth 2 1520010 desk 1 3000020
+  message desk 1 3000000 booth 2 1520010
+  machine van --rate 44100
+  machine stage --rate 96000
+  message desk 1 100000 booth 1 100010
+  message booth 1 100010 desk 1 100020
+  marker gap stage 1 2380000
+  message desk 1 900000 booth 1 900010
+  message booth 1 900010 desk 1 900020
+  stop booth 1 1000000
+  message desk 1 1500000 booth 2 20010
+  message booth 2 20010 desk 1 1500020
+  machine desk
+  machine booth
+  message desk 1 100000 stage 1 180020
+  message stage 1 180020 desk 1 100020
+  message desk 1 3000000 stage 1 5980020
+  marker edge desk 1 999995
+  marker late desk 1 2000000 # said twice
+  stop booth 1 1000000
+  message desk 1 100000 booth 1 100010
+  marker solo stage 1 980000
+  """
+
+const restart_report = """
+  Clocks
+  from   run  to     run  drift (ppm)         offset (samples)
+  booth    1  desk     1  -27.500 to +27.501  -14 to 14
+  booth    2  desk     1  -14.667 to +14.667  1479988 to 1480012
+  desk     1  stage    1  -7.414 to +7.414    -20024 to -19976
+
+  Marker edge, placed on desk in run 1 at sample 999995
+  machine  run    first     last  width
+  booth      1   999981  1000000     20  if this run was recording
+  desk       1   999995   999995      1
+  stage      1  1979968  1980012     45
+  van        1        ?        ?      ?  no exchanges bound it
+
+  Marker late, placed on desk in run 1 at sample 2000000
+  machine  run    first     last  width
+  booth      2   519989   520011     23
+  desk       1  2000000  2000000      1
+  stage      1  3979978  3980022     45
+  van        1        ?        ?      ?  no exchanges bound it
+
+  Marker solo, placed on stage in run 1 at sample 980000
+  machine  run   first    last  width
+  booth      1  499978  500022     45
+  desk       1  499989  500011     23
+  stage      1  980000  980000      1
+  van        1       ?       ?      ?  no exchanges bound it
+
+  Marker gap, placed on stage in run 1 at sample 2380000
+  machine  run    first     last  width
+  booth      -        -        -      -  not recording
+  desk       1  1199989  1200011     23
+  stage      1  2380000  2380000      1
+  van        1        ?        ?      ?  no exchanges bound it
+  """
+
+test "a log may have restarts, repeats and machines that nothing reaches" with scenarios {
+  with_tool(() => {
+    expect run_command("--log", input: restart_log)
+      == CommandResult { stdout: "{restart_report}\n" }
+  })
+}
+
+const overlap_log = """
+  machine desk
+  machine booth
+  message desk 1 100000 booth 1 100010
+  message booth 1 100010 desk 1 100020
+  message desk 1 900000 booth 1 900010
+  message booth 1 900010 desk 1 900020
+  stop booth 1 1000000
+  message desk 1 1500000 booth 2 700010
+  message booth 2 700010 desk 1 1500020
+  message desk 1 3000000 booth 2 2200010
+  message booth 2 2200010 desk 1 3000020
+  marker intro desk 1 500000
+  marker overlap desk 1 850000
+  """
+
+const overlap_report = """
+  Clocks
+  from   run  to    run  drift (ppm)         offset (samples)
+  booth    1  desk    1  -27.500 to +27.501  -14 to 14
+  booth    2  desk    1  -14.667 to +14.667  799978 to 800022
+
+  Marker intro, placed on desk in run 1 at sample 500000
+  machine  run   first    last  width
+  booth      1  499989  500011     23
+  desk       1  500000  500000      1
+
+  Marker overlap, placed on desk in run 1 at sample 850000
+  machine  run   first    last  width
+  booth      -       ?       ?      ?  exchanges contradict
+  desk       1  850000  850000      1
+  """
+
+test "a marker that's surely in two runs is contradicted, and exits with 4" with scenarios {
+  with_tool(() => {
+    expect run_command("--log", input: overlap_log) == CommandResult {
+      exit_code: 4,
+      stdout: "{overlap_report}\n",
+      stderr: "lineup: marker overlap, placed on desk in run 1 at sample 850000: "
+        + "it's before the stop of run 1 of booth, and yet in or after its run 2\n",
+    }
+  })
+}
+
+const night_log = """
+  machine desk
+  machine booth
+  message desk 1 100000 booth 1 100010
+  message desk 1 1500000 booth 2 20010
+  marker late desk 1 2000000
+  """
+
+test "a mistake in a log exits with 1, and one in the command with 2" with scenarios {
+  with_tool(() => {
+    write_file("night.log", night_log)
+    mistake = "line 4: booth has a run 2, but its run 1 has no stop"
+    expect run_command("--log night.log") == failure(1, "night.log {mistake}")
+    expect run_command(each("--log", "--log -"), input: night_log)
+      == failure(1, "standard input {mistake}")
+    expect run_command("--log night.log x") == failure(2, "\"x\": no such file or folder")
+    for arguments in ["--log --until 5s", "--log --seed 1", "session.txt session.txt"] {
+      result = run_command(arguments, input: "machine desk\nmarker intro desk 1 500000\n")
+      expect result.exit_code == 2 and result.stdout == ""
+    }
   })
 }

@@ -1,7 +1,8 @@
 // Writes what the nodes worked out, beside the truth that only the simulation knows.
 import unicode
 import ./findings { find }
-import ./fit { Span, any_speed }
+import ./fit { Fit, Span, any_speed }
+import ./machine { Rate }
 import ./placement { Placement }
 import ./simulation { Placed, Simulation }
 import ./speeds { drift_range }
@@ -15,12 +16,17 @@ pub fn report(simulation: Simulation) -> Text {
 }
 
 fn clock_table(simulation: Simulation) -> Text {
-  var rows: List<List<Text>> = [["from", "run", "to", "run", "drift (ppm)", "offset (samples)"]]
+  var rows = List<List<Text>>()
   for link in simulation.scenario.links {
     rows.append(link_rows(simulation, link.out.from, link.out.to))
   }
 
-  "Clocks\n{unicode.format_table(rows, [:left, :right, :left, :right])}"
+  format_clocks(rows)
+}
+
+pub fn format_clocks(rows: [List<Text>]) -> Text {
+  heading: List<Text> = ["from", "run", "to", "run", "drift (ppm)", "offset (samples)"]
+  "Clocks\n{unicode.format_table([heading] + rows, [:left, :right, :left, :right])}"
 }
 
 // What one end of a link knows of the other's clock, with a row for each pair of their runs.
@@ -33,13 +39,16 @@ fn link_rows(simulation: Simulation, from_index: Size, to_index: Size) -> List<L
   if pairs.is_empty() { return [[from.name, "-", to.name, "-", "?", "?"]] }
 
   pairs.sorted_by(pair => (pair.from.run, pair.to.run)).map(pair => {
-    fit = fits[pair]
     runs: List<Text> = [from.name, "{pair.from.run}", to.name, "{pair.to.run}"]
-    slopes = fit.slopes else panic("simulated clocks are steady, so some line fits")
-    drift = if slopes == any_speed { "?" } else { drift_range(slopes, from.rate, to.rate) }
-    offset = fit.translate(Span { first: 0, last: 0 }).map(span => "{span.first} to {span.last}")
-    runs + [drift, offset else "?"]
+    runs + drift_and_offset(fits[pair], from.rate, to.rate)
   })
+}
+
+pub fn drift_and_offset(fit: Fit, from_rate: Rate, to_rate: Rate) -> List<Text> {
+  slopes = fit.slopes else return ["contradicted", "contradicted"]
+  drift = if slopes == any_speed { "?" } else { drift_range(slopes, from_rate, to_rate) }
+  offset = fit.translate(Span { first: 0, last: 0 }).map(span => "{span.first} to {span.last}")
+  [drift, offset else "?"]
 }
 
 fn marker_table(simulation: Simulation, placed: Placed) -> Text {
@@ -62,7 +71,7 @@ fn marker_table(simulation: Simulation, placed: Placed) -> Text {
   "{heading}\n{unicode.format_table(rows, [:left, :right, :right, :right, :right, :right, :right])}"
 }
 
-fn placement_rows(placement: Placement) -> List<List<Text>> {
+pub fn placement_rows(placement: Placement) -> List<List<Text>> {
   if placement.candidates.is_empty() { return [["-", "-", "-", "-", "not recording"]] }
 
   var rows = List<List<Text>>()
