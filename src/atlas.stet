@@ -5,6 +5,13 @@ import ./fit { Fit, any_speed, is_at_least }
 
 pub data Pair { from: Counter, to: Counter }
 
+// A trip's two counters, starting with the earlier machine's.
+pub fn ordered_pair(trip: Trip) -> Pair {
+  from = trip.sent.counter
+  to = trip.received.counter
+  if from.machine < to.machine { Pair { from, to } } else { Pair { from: to, to: from } }
+}
+
 // A trip goes into two fits, one for translating in each direction.
 pub type Atlas { pub readonly fits: Map<Pair, Fit> = Map() }
   // A machine's counter is never fitted against itself from another run.

@@ -65,7 +65,7 @@ fn run_log(options: Options) -> u8 {
     return complain(1, "{e.source.describe(files)}: {e.message}")
   }
 
-  found = report_session(session)
+  found = report_session(session, files)
   print_report(found.text, found.contradictions)
 }
 

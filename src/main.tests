@@ -288,3 +288,75 @@ test "a mistake in a log exits with 1, and one in the command with 2" with scena
     }
   })
 }
+
+const studio_log = """
+  machine desk
+  machine booth
+  machine hall
+  machine loft
+  message desk 1 100000 booth 1 100010
+  message booth 1 100010 desk 1 100020
+  message desk 1 900000 booth 1 900010
+  message booth 1 900010 desk 1 900020
+  message hall 1 100000 loft 1 50005
+  message loft 1 50005 hall 1 100010
+  message hall 1 900000 loft 1 850005
+  message loft 1 850005 hall 1 900010
+  marker verse booth 1 500000
+  marker bell hall 1 500000
+  """
+
+const truck_log = """
+  machine truck
+  message desk 1 100000 truck 1 100010
+  message truck 1 100010 desk 1 100020
+  message desk 1 500000 truck 1 500510
+  message truck 1 500510 desk 1 500020
+  message desk 1 900000 truck 1 900010
+  message truck 1 900010 desk 1 900020
+  """
+
+const truck_report = """
+  Clocks
+  from   run  to     run  drift (ppm)         offset (samples)
+  booth    1  desk     1  -27.500 to +27.501  -14 to 14
+  desk     1  truck    1  contradicted        contradicted
+  hall     1  loft     1  -15.000 to +15.001  -50008 to -49992
+
+  Marker verse, placed on booth in run 1 at sample 500000
+  machine  run   first    last  width
+  booth      1  500000  500000      1
+  desk       -       ?       ?      ?  exchanges contradict
+  hall       -       ?       ?      ?  exchanges contradict
+  loft       -       ?       ?      ?  exchanges contradict
+  truck      -       ?       ?      ?  exchanges contradict
+
+  Marker bell, placed on hall in run 1 at sample 500000
+  machine  run   first    last  width
+  booth      1       ?       ?      ?  no exchanges bound it
+  desk       1       ?       ?      ?  no exchanges bound it
+  hall       1  500000  500000      1
+  loft       1  449994  450006     13
+  truck      1       ?       ?      ?  no exchanges bound it
+  """
+
+const misfit = "no steady speeds fit run 1 of desk and run 1 of truck"
+
+const truck_complaint = "lineup: {misfit}, as these can't all be true: "
+  + "truck.log line 2, truck.log line 5, truck.log line 6\n"
+
+test "a clock that wanders is blamed by its lines, and silences the markers that reach it"
+    with scenarios {
+  with_tool(() => {
+    write_file("studio.log", studio_log)
+    write_file("truck.log", truck_log)
+    expect run_command("--log studio.log truck.log") == CommandResult {
+      exit_code: 4,
+      stdout: "{truck_report}\n",
+      stderr: "{truck_complaint}lineup: marker verse, placed on booth in run 1 at sample 500000: {misfit}\n",
+    }
+
+    no_markers = run_command("--log truck.log -", input: "machine desk")
+    expect no_markers.exit_code == 4 and no_markers.stderr == truck_complaint
+  })
+}

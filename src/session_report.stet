@@ -1,10 +1,11 @@
 // Writes what a real session's logs show.
 import unicode
-import ./atlas { Atlas, Pair }
+import ./atlas { Atlas, Pair, ordered_pair }
+import ./blame { blame }
 import ./counters { Counter }
 import ./placement { place_exactly }
 import ./report { drift_and_offset, format_clocks, placement_rows }
-import ./session { Marker, Session, Workstation }
+import ./session { LogFile, Marker, Session, Source, Workstation }
 import ./survey { Conflict, Finding, survey }
 
 pub data Report {
@@ -12,7 +13,7 @@ pub data Report {
   contradictions: List<Text>,  // a line about each one that the text shows
 }
 
-pub fn report_session(session: Session) -> Report {
+pub fn report_session(session: Session, files: [LogFile]) -> Report {
   machines = session.machines
   atlas = Atlas.of(session.trips)
   var tables = List<Text>(), contradictions = List<Text>()
@@ -21,8 +22,12 @@ pub fn report_session(session: Session) -> Report {
     .filter(pair => pair.from.machine < pair.to.machine)
     .sorted_by(pair => (pair.from.machine, pair.to.machine, pair.from.run, pair.to.run))
   if not pairs.is_empty() { tables.push(clock_table(machines, atlas, pairs)) }
+
+  trips = session.trips.group_by(trip => ordered_pair(trip))
   for pair in pairs {
-    if atlas.fits[pair].is_contradicted() { contradictions.push(describe_misfit(machines, pair)) }
+    if not atlas.fits[pair].is_contradicted() { continue }
+    lines = describe_lines(blame(pair, trips[pair]).map(trip => session.sources[trip]), files)
+    contradictions.push("{describe_misfit(machines, pair)}, as these can't all be true: {lines}")
   }
 
   for marker in session.markers {
@@ -87,6 +92,11 @@ fn describe_conflict(machines: [Workstation], conflict: Conflict) -> Text {
 
 fn describe_misfit(machines: [Workstation], pair: Pair) -> Text {
   "no steady speeds fit {describe_run(machines, pair.from)} and {describe_run(machines, pair.to)}"
+}
+
+fn describe_lines(sources: [Source], files: [LogFile]) -> Text {
+  in_order = sources.sorted_by(source => (source.file, source.line))
+  in_order.map(source => source.describe(files)).join(", ")
 }
 
 fn describe_run(machines: [Workstation], counter: Counter) -> Text {

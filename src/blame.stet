@@ -1,0 +1,22 @@
+// Finds a few messages that can't all be true, among the many between a contradicted pair of runs.
+import ./atlas { Atlas, Pair }
+import ./counters { Trip }
+
+// Returns trips that still contradict each other, but wouldn't if any one were left out.
+//
+// A line is set by two numbers, so three trips are always enough (Helly's theorem). That means one
+// of any four parts of the trips isn't needed, and so they can be dropped a quarter at a time.
+pub fn blame(pair: Pair, take trips: List<Trip>) -> List<Trip> {
+  while without_a_part(pair, trips) is some(fewer) { trips = fewer }
+  trips
+}
+
+fn without_a_part(pair: Pair, trips: [Trip]) -> List<Trip>? {
+  parts = min(trips.size, 4)
+  for index in 0..parts {
+    rest = trips[..trips.size * index / parts] + trips[trips.size * (index + 1) / parts..]
+    if Atlas.of(rest).fits.get(pair) is some(fit) and fit.is_contradicted() { return rest }
+  }
+
+  none
+}
