@@ -1,5 +1,5 @@
 // lineup [SCENARIO] [--seed N] [--until TIME]
-// lineup --log [LOG...]
+// lineup --log [LOG...] [--without NAME]...
 import cli
 import io
 import system
@@ -27,14 +27,18 @@ import ./simulation { Simulation }
 //   marker NAME MACHINE RUN SAMPLE
 data Options {
   files: List<cli.FileOrDash>,
-  seed: Int?,    // chooses the jitter, the losses and when each machine pings (default 1)
-  until: Time?,  // stop the session early, to see what was known by then
-  log: Bool,     // line up a real session from its logs
+  seed: Int?,           // chooses the jitter, the losses and when each machine pings (default 1)
+  until: Time?,         // stop the session early, to see what was known by then
+  log: Bool,            // line up a real session from its logs
+  without: List<Text>,  // ignore the logged messages to and from this machine
 }
   where log or files.size <= 1, "only --log takes more than one file",
-    not log or (seed is none and until is none), "--log can't be used with --seed or --until"
+    not log or (seed is none and until is none), "--log can't be used with --seed or --until",
+    log or without.is_empty(), "--without needs --log"
 
-Options is cli.Cli { files as "FILE", until as "--until TIME" }
+Options is cli.Cli {
+  files as "FILE", until as "--until TIME", without as "--without NAME"
+}
 
 fn main() -> u8 {
   options = cli.read<Options>("lineup") catch e { return cli.report(e) }
@@ -61,8 +65,12 @@ fn run_scenario(options: Options) -> u8 {
 
 fn run_log(options: Options) -> u8 {
   files = read_logs(options.files) catch e { return io.report(2, "lineup: {e}") }
-  session = read_session(files) catch e {
+  var session = read_session(files) catch e {
     return complain(1, "{e.source.describe(files)}: {e.message}")
+  }
+
+  for name in options.without {
+    if not session.leave_out(name) { return complain(2, "--without: there's no machine {name}") }
   }
 
   found = report_session(session, files)

@@ -28,6 +28,15 @@ pub data Session {
   sources: Map<Trip, Source>,  // the first line that gave each trip
 }
 
+// Ignores the messages to and from a machine. Returns false if there's no such machine.
+pub fn Session.leave_out(edit self, name: Str) -> Bool {
+  machine = @machines.find_where(one => one.name == name) else return false
+  @trips.retain(
+    trip => trip.sent.counter.machine != machine and trip.received.counter.machine != machine
+  )
+  true
+}
+
 pub data Mistake { source: Source, message: Text }
 
 type Run = Int where 1 <= it <= 1 << 56
