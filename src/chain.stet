@@ -4,6 +4,7 @@ part proofs/chain
 import ./atlas { Atlas, Pair }
 import ./counters { Counter, Instant, Reading, World, true_spans_overlap, truth_is_carried }
 import ./fit { Fit, Span, knowing_more_never_widens }
+import ./lineage { Lineage }
 
 // The samples that each counter could have been at, at one instant. A counter that isn't listed
 // could have been anywhere.
@@ -11,8 +12,9 @@ pub type Spans = Map<Counter, Span>
 
 // Why a position has no answer. Steady counters never cause one.
 pub type Contradiction =
-  | exchanges(Pair)  // no straight line fits the exchanges between these two counters
-  | routes(Counter)  // two routes to this counter have no sample in common
+  | exchanges(Pair)   // no straight line fits the exchanges between these two counters
+  | routes(Counter)   // two routes to this counter have no sample in common
+  | circuit(Counter)  // a loop of links through this counter keeps narrowing its own span
 
 pub spec fn are_true(spans: Spans, world: World, instant: Instant) -> Bool {
   every counter, span in spans { world.is_in(counter, span, instant) }
@@ -56,6 +58,10 @@ spec fn are_justified(spans: Spans, atlas: Atlas, origin: Reading) -> Bool {
   }
 }
 
+// How many times `locate` carries a span before it watches for loops. One that disagrees by a few
+// samples takes just those off a span each time around. If that stops soon, the rest is the answer.
+fn patience(atlas: Atlas) -> Int { max(10_000, 10 * atlas.fits.size) }
+
 // Finds where each counter was when `origin` was read. It fails if it meets a Contradiction.
 // That doesn't show which counter was unsteady, so any span that it gave would be a guess.
 //
@@ -93,6 +99,7 @@ pub fn locate(atlas: Atlas, origin: Reading) -> Spans {
   spec fits = atlas.fits.entry_list()
   pairs_from = atlas.pairs_from()
   var spans = Spans(), stale = Set<Pair>()
+  var lineage: Lineage? = none, carried = 0, next_watch = patience(atlas)
   spans[origin.counter] = Span { first: origin.sample, last: origin.sample }
   if pairs_from.get(origin.counter) is some(pairs) { stale.extend(pairs) }
   while not stale.is_empty() {
@@ -102,8 +109,15 @@ pub fn locate(atlas: Atlas, origin: Reading) -> Spans {
     invariant every pair in stale { atlas.fits.has(pair) }
     invariant are_justified(spans, atlas, origin)
 
+    // A lineage only sees a loop that a limit was already in, so it starts afresh now and then.
+    if carried >= next_watch {
+      lineage = Lineage.new()
+      next_watch = 2 * carried
+    }
+
     spec slack_before = total_slack(fits, spans)
     round = replace(edit stale, Set())
+    carried += round.size
     for pair in round {
       invariant every other, fit in atlas.fits {
         _rest.has(other) or stale.has(other) or is_used_up(other, fit, spans)
@@ -116,7 +130,13 @@ pub fn locate(atlas: Atlas, origin: Reading) -> Spans {
       spec before = spans
       match carry(edit spans, pair, atlas.fits[pair]) {
         :unchanged => {}
-        :narrowed => if pairs_from.get(pair.to) is some(onward) { stale.extend(onward) }
+        :narrowed(wider) => {
+          if edit lineage is some(watch) and watch.closes_loop(pair, wider, spans[pair.to]) {
+            fail Contradiction.circuit(pair.to)
+          }
+
+          if pairs_from.get(pair.to) is some(onward) { stale.extend(onward) }
+        }
         :contradicted(why) => fail why
       }
 
@@ -127,14 +147,14 @@ pub fn locate(atlas: Atlas, origin: Reading) -> Spans {
   spans
 }
 
-type Progress = unchanged | narrowed | contradicted(Contradiction)
+type Progress = unchanged | narrowed(before: Span?) | contradicted(Contradiction)
 
 // Narrows the span at one end of a fit by the span at its other end.
 fn carry(edit spans: Spans, pair: Pair, fit: Fit) -> Progress {
   claim are_within(spans, old spans)
   claim if result is :contradicted(:exchanges(blamed)) { blamed == pair and fit.is_contradicted() }
   claim if result is :unchanged { identical(spans, old spans) }
-  claim if result is :narrowed { spans.get(pair.to) != (old spans).get(pair.to) }
+  claim if result is :narrowed(_) { spans.get(pair.to) != (old spans).get(pair.to) }
   claim every counter: Counter {
     counter == pair.to or spans.get(counter) == (old spans).get(counter)
   }
@@ -170,13 +190,14 @@ fn carry(edit spans: Spans, pair: Pair, fit: Fit) -> Progress {
   source = spans.get(pair.from) else return :unchanged
   if fit.is_contradicted() { return :contradicted(:exchanges(pair)) }
   var target = fit.translate(source) else return :unchanged
-  if spans.get(pair.to) is some(known) {
+  before: Span? = spans.get(pair.to)
+  if before is some(known) {
     if known.is_within(target) { return :unchanged }
     target = known.overlap(target) else return :contradicted(:routes(pair.to))
   }
 
   spans[pair.to] = target
-  :narrowed
+  :narrowed(before)
 }
 
 // Learning more never widens a span or loses one, however many links away its counter is.

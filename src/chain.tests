@@ -109,3 +109,95 @@ test "a marker reaches thousands of counters quickly, in whatever order they wer
     counter => spans.get(counter) is some(span) and span.first <= 24_000 <= span.last
   )
 }
+
+const van = Counter { machine: 3, run: 1 }
+const far = 10_000_000_000
+
+// Messages that take no time, at samples 0 and `far` of `from`.
+fn wire(edit atlas: Atlas, from: Counter, to: Counter, at_start: Int, at_end: Int) {
+  for (here, there) in [(0, at_start), (far, far + at_end)] {
+    _ = atlas.learn(trip(from, here, to, there))
+    _ = atlas.learn(trip(to, there, from, here))
+  }
+}
+
+// Messages that take `delay` samples each way.
+fn radio(edit atlas: Atlas, from: Counter, to: Counter, delay: Int) {
+  for at in [0, far] {
+    _ = atlas.learn(trip(from, at, to, at + delay))
+    _ = atlas.learn(trip(to, at + delay, from, at + 2 * delay))
+  }
+}
+
+// A ring that's out by `at_start` samples at first and by `at_end` at last, and a van that's far
+// from it.
+fn ring(at_start: Int, at_end: Int, delay: Int) -> Atlas {
+  var atlas = Atlas.new()
+  radio(edit atlas, van, desk, delay)
+  wire(edit atlas, desk, booth, 0, 0)
+  wire(edit atlas, booth, stage, 0, 0)
+  wire(edit atlas, stage, desk, at_start, at_end)
+  atlas
+}
+
+const slate = Reading { counter: van, sample: far / 2 }
+
+test "a loop that disagrees by a few samples is found promptly, however wide the range" {
+  gap = each(-10, -4, 4, 10)
+  expect locate(ring(gap, gap, delay: 100), slate) fails Contradiction.routes(_)
+  expect locate(ring(gap, gap, delay: far / 5), slate) fails Contradiction.circuit(_)
+}
+
+test "a loop that's only out by its links' rounding doesn't narrow anything" {
+  spans = locate(ring(each(-3..=3), 0, delay: far / 5), slate)
+  expect spans[desk] == locate(ring(0, 0, delay: far / 5), slate)[desk]
+}
+
+test "a loop that disagrees over part of a range is reported, unless it soon settles" {
+  steep = ring(-far / 20, far / 20, delay: 1000)
+  expect locate(steep, slate) == settle_slowly(steep, slate)
+  expect locate(steep, slate)[desk] == Span { first: far / 2 - 42, last: far / 2 + 42 }
+  expect locate(ring(-100, 100, delay: far / 5), slate) fails Contradiction.circuit(_)
+}
+
+// This goes over every fit until nothing changes. It's none if a span runs out.
+fn settle_slowly(atlas: Atlas, origin: Reading) -> Spans? {
+  var spans = Map.of_pairs([(origin.counter, Span { first: origin.sample, last: origin.sample })])
+  loop {
+    before = copy spans
+    for pair, fit in atlas.fits {
+      source = spans.get(pair.from) else continue
+      target = fit.translate(source) else continue
+      spans[pair.to] = try target.overlap(spans.get(pair.to) else target)
+    }
+
+    if spans == before { return spans }
+  }
+}
+
+// A ring of any length, with any shortcuts, whose links may each be a little out.
+fn random_ring(seed: Int, delay: Int) -> Atlas {
+  var rng = random.new(seed), atlas = Atlas.new()
+  counters = List.filled_by(rng.between(3, 7), at => Counter { machine: at + 4, run: 1 })
+  radio(edit atlas, van, counters[0], delay)
+  for later in 1..counters.size {
+    for earlier in 0..later {
+      if not [1, counters.size - 1].has(later - earlier) and rng.below(3) > 0 { continue }
+      gap = rng.between(-2, 2)
+      wire(edit atlas, counters[earlier], counters[later], gap, gap)
+    }
+  }
+
+  atlas
+}
+
+test "any loops are contradicted in a wide range just when they are in a narrow one" (seed: Int) {
+  narrow = random_ring(seed, delay: 50)
+  wide = random_ring(seed, delay: far / 5)
+  if settle_slowly(narrow, slate) is some(spans) {
+    expect locate(narrow, slate) == spans and locate(wide, slate) == settle_slowly(wide, slate)
+  } else {
+    expect locate(narrow, slate) fails Contradiction.routes(_)
+    expect locate(wide, slate) fails Contradiction.circuit(_)
+  }
+}

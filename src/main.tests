@@ -429,3 +429,54 @@ test "--without needs --log, and a machine that's in the log" with scenarios {
     expect result.exit_code == 2 and result.stderr.contains("--without needs --log")
   })
 }
+
+const loop_log = """
+  machine booth
+  machine desk
+  machine stage
+  machine van
+  message booth 1 0 desk 1 0
+  message desk 1 0 booth 1 0
+  message booth 1 10000000000 desk 1 10000000000
+  message desk 1 10000000000 booth 1 10000000000
+  message desk 1 0 stage 1 0
+  message stage 1 0 desk 1 0
+  message desk 1 10000000000 stage 1 10000000000
+  message stage 1 10000000000 desk 1 10000000000
+  message stage 1 0 booth 1 10
+  message booth 1 10 stage 1 0
+  message stage 1 10000000000 booth 1 10000000010
+  message booth 1 10000000010 stage 1 10000000000
+  message desk 1 0 van 1 2000000000
+  message van 1 2000000000 desk 1 4000000000
+  message desk 1 6000000000 van 1 8000000000
+  message van 1 8000000000 desk 1 10000000000
+  marker slate van 1 5000000000
+  """
+
+const loop_report = """
+  Clocks
+  from   run  to     run  drift (ppm)                  offset (samples)
+  booth    1  desk     1  -0.001 to +0.001             -2 to 1
+  booth    1  stage    1  -0.001 to +0.001             -12 to -8
+  desk     1  stage    1  -0.001 to +0.001             -2 to 1
+  desk     1  van      1  -400000.001 to +2000000.003  -10000000012 to 2000000001
+
+  Marker slate, placed on van in run 1 at sample 5000000000
+  machine  run       first        last  width
+  booth      -           ?           ?      ?  exchanges contradict
+  desk       -           ?           ?      ?  exchanges contradict
+  stage      -           ?           ?      ?  exchanges contradict
+  van        1  5000000000  5000000000      1
+  """
+
+test "a loop that disagrees by a few samples is reported, however wide the range" with scenarios {
+  with_tool(() => {
+    expect run_command("--log", input: loop_log) == CommandResult {
+      exit_code: 4,
+      stdout: "{loop_report}\n",
+      stderr: "lineup: marker slate, placed on van in run 1 at sample 5000000000: "
+        + "a loop of links through run 1 of booth disagrees\n",
+    }
+  })
+}

@@ -83,6 +83,8 @@ fn describe_conflict(machines: [Workstation], conflict: Conflict) -> Text {
   match conflict {
     :links(:exchanges(pair)) => describe_misfit(machines, pair)
     :links(:routes(counter)) => "its routes to {describe_run(machines, counter)} disagree"
+    :links(:circuit(counter)) =>
+      "a loop of links through {describe_run(machines, counter)} disagrees"
     :runs(machine, overlap) => {
       earlier = describe_run(machines, Counter { machine, run: overlap.earlier })
       "it's before the stop of {earlier}, and yet in or after its run {overlap.later}"
