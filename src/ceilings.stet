@@ -1,5 +1,5 @@
 // The lines that pass at or under every one of some points, which are called ceilings.
-import ./slopes { Coordinate, Point, Ratio, Slope, Slopes, lift, steeper_is_higher }
+import ./slopes { Coordinate, Point, Ratio, Slope, Slopes, bends_up, lift, steeper_is_higher }
 
 // The line y = (slope.rise * x + lift) / slope.run.
 pub spec data Line { slope: Ratio, lift: Int }
@@ -50,19 +50,39 @@ pub fn is_redundant(ceiling: Point, others: [Point], slopes: Slopes) -> Bool {
   others.any(other => touching.all_pass_under(other, ceiling))
 }
 
+// The ceilings that some line can touch, from left to right. They bend up all the way, like a bowl.
+pub type Hull { pub readonly points: List<Point> = [] }
+
+pub fn Hull.of(take ceilings: List<Point>) -> Hull {
+  claim every line: Line { line.is_under(result.points) == line.is_under(old ceilings) }
+  claim result.points.is_empty() == (old ceilings).is_empty()
+
+  ceilings.sort_by_int(ceiling => ceiling.x)
+  var points = List<Point>()
+  for ceiling in ceilings {
+    if points.last() is some(last) and last.x == ceiling.x {
+      if last.y <= ceiling.y { continue }
+      _ = points.pop()
+    }
+
+    while points is [.., left, middle] and not bends_up(left, middle, ceiling) { _ = points.pop() }
+    points.push(ceiling)
+  }
+
+  Hull { points }
+}
+
 // Drops the ceilings that rule out no line of their own. Only a handful are usually left.
-pub fn prune(edit ceilings: List<Point>, slopes: Slopes) {
+pub fn Hull.prune(edit self, slopes: Slopes) {
   claim every line: Line {
-    if slopes.has(line.slope) { line.is_under(ceilings) == line.is_under(old ceilings) }
+    if slopes.has(line.slope) { line.is_under(@points) == line.is_under(old @points) }
   }
 
-  claim every ceiling in ceilings { (old ceilings).has(ceiling) }
-  claim ceilings.is_empty() == (old ceilings).is_empty()
+  claim every ceiling in @points { (old @points).has(ceiling) }
+  claim @points.is_empty() == (old @points).is_empty()
 
-  for at in reverse 0..ceilings.size {
-    ceiling = ceilings.swap_remove(at)
-    if not is_redundant(ceiling, ceilings, slopes) { ceilings.push(ceiling) }
-  }
+  while @points is [.., inner, end] and slopes.all_pass_under(inner, end) { _ = @points.pop() }
+  while @points is [end, inner, ..] and slopes.all_pass_under(inner, end) { _ = @points.remove(0) }
 }
 
 // The greatest height at `x` of a line through `pivot`, rounded up.
@@ -84,46 +104,42 @@ fn highest_through(pivot: Point, slopes: Slopes, x: Coordinate) -> i128 {
 }
 
 // The greatest height at `x` of a line under the ceilings, rounded up. With no ceilings, there's
-// no limit. The highest line touches a ceiling, or it could be raised, so this tries each of them.
-pub fn highest(ceilings: [Point], slopes: Slopes, x: Coordinate) -> i128? {
-  claim (result is none) == ceilings.is_empty()
+// no limit. The highest line touches a ceiling, or it could be raised, so this searches for that
+// one.
+pub fn Hull.highest(self, slopes: Slopes, x: Coordinate) -> i128? {
+  claim (result is none) == @points.is_empty()
 
   // No line is higher.
   claim every line: Line {
-    if result is some(height) and slopes.has(line.slope) and line.is_under(ceilings) {
+    if result is some(height) and slopes.has(line.slope) and line.is_under(@points) {
       line.is_at_most(x, height)
-    }
-  } by {
-    if not ceilings.is_empty() {
-      spec pivot = ceilings[first_touched(ceilings, line.slope)]
-      if result is some(height) { prove through(pivot, line.slope).is_at_most(x, height) }
     }
   }
 
   // No lower answer would be true.
-  claim if result is some(height) { is_exceeded(ceilings, slopes, x, height - 1) }
+  claim if result is some(height) { is_exceeded(@points, slopes, x, height - 1) }
 
-  var best: i128? = none
-  for at, pivot in ceilings {
-    invariant every slope: Ratio {
-      every index in 0..at {
-        if slopes.has(slope) and through(ceilings[index], slope).is_under(ceilings) {
-          best is some(height) and through(ceilings[index], slope).is_at_most(x, height)
-        }
-      }
+  if @points.is_empty() { return none }
+  var at = 0, last = @points.size - 1
+  while at < last {
+    middle = (at + last) / 2
+    if is_passed(@points[middle], @points[middle + 1], slopes, x) {
+      at = middle + 1
+    } else {
+      last = middle
     }
-
-    touching = slopes_under(ceilings, slopes, pivot) else continue
-    height = highest_through(pivot, touching, x)
-    best = max(height, best else height)
   }
 
-  prove if not ceilings.is_empty() {
-    through(ceilings[first_touched(ceilings, slopes.low.ratio())], slopes.low.ratio())
-      .is_under(ceilings)
-  }
+  neighbors = @points[max(at - 1, 0)..min(at + 2, @points.size)]
+  touching = slopes_under(neighbors, slopes, @points[at]) else panic("the search ends on a line")
+  highest_through(@points[at], touching, x)
+}
 
-  best
+// Whether the highest line at `x` touches `next` or a later ceiling, and so needn't touch
+// `ceiling`.
+fn is_passed(ceiling: Point, next: Point, slopes: Slopes, x: Coordinate) -> Bool {
+  not slopes.low.passes_under(ceiling, next)
+    or (next.x <= x and slopes.high.passes_under(next, ceiling))
 }
 
 // Whether a line that rests against the ceilings from below is above `y` at `x`.

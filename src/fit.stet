@@ -5,9 +5,7 @@
 // assumed about the network is that no message arrives before it's sent.
 part proofs/fit
 
-import ./ceilings {
-  Line, first_touched, highest, is_exceeded, is_redundant, prune, slopes_under, through,
-}
+import ./ceilings { Hull, Line, first_touched, is_exceeded, is_redundant, slopes_under, through }
 import ./slopes { Point, Ratio, Slope, Slopes, lift }
 
 // A negative sample is one from before its counter started. 2^48 is 46 years at 192 kHz.
@@ -34,11 +32,11 @@ pub const any_speed = Slopes {
 pub type Fit {
   // The speed of y relative to x. It's none once the messages have contradicted each other.
   pub readonly slopes: Slopes? = any_speed,
-  ceilings: List<Point> = [],
+  ceilings: Hull = Hull.of([]),
   // The points that a line has to pass over. They're stored turned, which makes them ceilings too.
-  floors: List<Point> = [],
+  floors: Hull = Hull.of([]),
 }
-  claim if @slopes is some(slopes) { has_room(slopes, @ceilings, @floors) }
+  claim if @slopes is some(slopes) { has_room(slopes, @ceilings.points, @floors.points) }
 
 // Whether each of these slopes rises, and has a line that fits between the ceilings and the floors.
 spec fn has_room(slopes: Slopes, near: [Point], far: [Point]) -> Bool {
@@ -54,13 +52,15 @@ spec fn turned(line: Line) -> Line { Line { slope: line.slope, lift: -line.lift 
 pub spec fn Fit.allows(self, line: Line) -> Bool {
   @slopes is some(slopes)
     and slopes.has(line.slope)
-    and line.is_under(@ceilings)
-    and turned(line).is_under(@floors)
+    and line.is_under(@ceilings.points)
+    and turned(line).is_under(@floors.points)
 }
 
 // Whether messages have gone both ways. Until then, the lines can be as high or as low as they
 // like.
-pub spec fn Fit.is_two_way(self) -> Bool { not @ceilings.is_empty() and not @floors.is_empty() }
+pub spec fn Fit.is_two_way(self) -> Bool {
+  not @ceilings.points.is_empty() and not @floors.points.is_empty()
+}
 
 pub spec fn is_at_least(line: Line, x: Int, y: Int) -> Bool { turned(line).is_at_most(-x, -y) }
 
@@ -104,7 +104,7 @@ pub fn Fit.add_inbound(edit self, sent: Sample, received: Sample) -> Bool {
 
 // Whether a message from x to y gave one of the few points that this fit still keeps.
 pub fn Fit.keeps_outbound(self, sent: Sample, received: Sample) -> Bool {
-  @ceilings.has(Point { x: sent, y: received + 1 })
+  @ceilings.points.has(Point { x: sent, y: received + 1 })
 }
 
 spec fn is_between(line: Line, slopes: Slopes?, near: [Point], far: [Point]) -> Bool {
@@ -115,31 +115,27 @@ spec fn is_between(line: Line, slopes: Slopes?, near: [Point], far: [Point]) -> 
 }
 
 // Adds `point` to `near`, which is the ceilings or the floors. `far` is the other.
-fn narrow(
-  edit slopes: Slopes?,
-  edit near: List<Point>,
-  edit far: List<Point>,
-  point: Point,
-) -> Bool {
-  proved require if slopes is some(range) { has_room(range, near, far) }
-  claim if slopes is some(range) { has_room(range, near, far) }
+fn narrow(edit slopes: Slopes?, edit near: Hull, edit far: Hull, point: Point) -> Bool {
+  proved require if slopes is some(range) { has_room(range, near.points, far.points) }
+  claim if slopes is some(range) { has_room(range, near.points, far.points) }
   claim every line: Line {
-    is_between(line, slopes, near, far)
-      == (is_between(line, old slopes, old near, old far) and line.lift <= lift(line.slope, point))
+    is_between(line, slopes, near.points, far.points)
+      == (is_between(line, old slopes, old near.points, old far.points)
+        and line.lift <= lift(line.slope, point))
   }
 
-  claim if not (old near).is_empty() { not near.is_empty() }
-  claim far.is_empty() == (old far).is_empty()
+  claim if not (old near.points).is_empty() { not near.points.is_empty() }
+  claim far.points.is_empty() == (old far.points).is_empty()
   claim if not result { slopes == old slopes and near == old near and far == old far }
 
   before = slopes else return false
-  if is_redundant(point, near, before) { return false }
+  if is_redundant(point, near.points, before) { return false }
 
-  slopes = slopes_under(far, before, point.turned())
+  slopes = slopes_under(far.points, before, point.turned())
   after = slopes else return true
-  near.push(point)
-  prune(edit near, after)
-  prune(edit far, after)
+  near = Hull.of(near.points + [point])
+  near.prune(after)
+  far.prune(after)
   true
 }
 
@@ -168,8 +164,8 @@ pub fn Fit.translate(self, span: Span) -> Span? {
   claim if result is not none { @slopes is not none and @is_two_way() }
 
   slopes = try @slopes
-  first = -(try highest(@floors, slopes, -span.first))
-  last = (try highest(@ceilings, slopes, span.last + 1)) - 1
+  first = -(try @floors.highest(slopes, -span.first))
+  last = (try @ceilings.highest(slopes, span.last + 1)) - 1
   proof answer_is_tight(self, slopes, span, first, last)
   Span { first: try Sample.of(first), last: try Sample.of(last) }
 }

@@ -52,7 +52,7 @@ test "a position too far off to count is unknown" {
 test "a long quiet take keeps only a few points" {
   var fit = Fit.new()
   for second in 0..5000 { round_trip(edit fit, second * 48_000) }
-  expect fit.ceilings.size + fit.floors.size == 4
+  expect fit.ceilings.points.size + fit.floors.points.size == 4
 }
 
 // The model keeps every message, and tries each line that two constraints pin down.

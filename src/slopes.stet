@@ -82,6 +82,11 @@ pub fn Slopes.all_pass_under(self, pivot: Point, point: Point) -> Bool {
   @low.passes_under(pivot, point) and @high.passes_under(pivot, point)
 }
 
+// Whether `middle` is under the line between two points on either side of it.
+pub fn bends_up(left: Point, middle: Point, right: Point) -> Bool {
+  i128(middle.y - left.y) * (right.x - middle.x) < i128(right.y - middle.y) * (middle.x - left.x)
+}
+
 // The slope from one point to another. It means nothing if one is straight above the other.
 spec fn chord(from: Point, to: Point) -> Ratio {
   if from.x < to.x { return Ratio { rise: to.y - from.y, run: to.x - from.x } }

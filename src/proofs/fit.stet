@@ -3,8 +3,8 @@ part of fit
 // The lines that reach furthest against the ceilings and the floors are lines that the fit allows.
 proof fn answer_is_tight(fit: Fit, slopes: Slopes, span: Span, first: Int, last: Int) {
   require fit.slopes == slopes
-  require is_exceeded(fit.floors, slopes, -span.first, -first - 1)
-  require is_exceeded(fit.ceilings, slopes, span.last + 1, last)
+  require is_exceeded(fit.floors.points, slopes, -span.first, -first - 1)
+  require is_exceeded(fit.ceilings.points, slopes, span.last + 1, last)
   require every line: Line {
     if fit.allows(line) {
       is_at_least(line, span.first, first) and line.is_at_most(span.last + 1, last + 1)
@@ -26,8 +26,8 @@ proof fn answer_is_tight(fit: Fit, slopes: Slopes, span: Span, first: Int, last:
     fit.allows(line) and not is_at_least(line, span.first, first + 1)
   } by {
     prove every slope: Ratio {
-      every pivot in fit.floors {
-        if slopes.has(slope) and through(pivot, slope).is_under(fit.floors) {
+      every pivot in fit.floors.points {
+        if slopes.has(slope) and through(pivot, slope).is_under(fit.floors.points) {
           fit.allows(turned(through(pivot, slope)))
         }
       }
@@ -45,10 +45,12 @@ proof fn some_line_fits(fit: Fit, slopes: Slopes) {
   claim any line: Line { fit.allows(line) }
 
   spec slope = slopes.low.ratio()
-  if not fit.ceilings.is_empty() {
-    prove fit.allows(through(fit.ceilings[first_touched(fit.ceilings, slope)], slope))
-  } else if not fit.floors.is_empty() {
-    prove fit.allows(turned(through(fit.floors[first_touched(fit.floors, slope)], slope)))
+  if not fit.ceilings.points.is_empty() {
+    prove fit.allows(through(fit.ceilings.points[first_touched(fit.ceilings.points, slope)], slope))
+  } else if not fit.floors.points.is_empty() {
+    prove fit.allows(
+      turned(through(fit.floors.points[first_touched(fit.floors.points, slope)], slope))
+    )
   } else {
     prove fit.allows(Line { slope, lift: 0 })
   }
