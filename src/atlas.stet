@@ -1,7 +1,8 @@
 // All that one node knows about how the studio's counters relate.
 import ./ceilings { Line }
 import ./counters { Counter, Trip, World, true_lines_obey }
-import ./fit { Fit, any_speed, is_at_least }
+import ./fit { Fit, any_speed, inbound_point, is_at_least, outbound_point }
+import ./slopes { Point }
 
 pub data Pair { from: Counter, to: Counter }
 
@@ -23,10 +24,29 @@ pub fn Atlas.new() -> Atlas {
   Atlas {}
 }
 
+// Takes in a whole log's trips at once.
 pub fn Atlas.of(trips: [Trip]) -> Atlas {
-  var atlas = Atlas.new()
-  for trip in trips { _ = atlas.learn(trip) }
-  atlas
+  var fits = Map<Pair, Fit>()
+  for pair, between in trips.group_by(trip => ordered_pair(trip)) {
+    backward = Pair { from: pair.to, to: pair.from }
+    fits[pair] = fit_between(pair, between)
+    fits[backward] = fit_between(backward, between)
+  }
+
+  Atlas { fits }
+}
+
+pub fn fit_between(pair: Pair, trips: [Trip]) -> Fit {
+  var outbound = List<Point>(), inbound = List<Point>()
+  for Trip { sent, received } in trips {
+    if pair == Pair { from: sent.counter, to: received.counter } {
+      outbound.push(outbound_point(sent.sample, received.sample))
+    } else if pair == Pair { from: received.counter, to: sent.counter } {
+      inbound.push(inbound_point(sent.sample, received.sample))
+    }
+  }
+
+  Fit.of(outbound, inbound)
 }
 
 // Whether every fit still allows the true line.

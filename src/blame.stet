@@ -1,5 +1,5 @@
 // Finds a few messages that can't all be true, among the many between a contradicted pair of runs.
-import ./atlas { Atlas, Pair }
+import ./atlas { Pair, fit_between }
 import ./counters { Trip }
 
 // Returns trips that still contradict each other, but wouldn't if any one were left out.
@@ -15,7 +15,7 @@ fn without_a_part(pair: Pair, trips: [Trip]) -> List<Trip>? {
   parts = min(trips.size, 4)
   for index in 0..parts {
     rest = trips[..trips.size * index / parts] + trips[trips.size * (index + 1) / parts..]
-    if Atlas.of(rest).fits.get(pair) is some(fit) and fit.is_contradicted() { return rest }
+    if fit_between(pair, rest).is_contradicted() { return rest }
   }
 
   none

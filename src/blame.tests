@@ -1,4 +1,5 @@
 import random
+import ./atlas { Atlas }
 import ./counters { Counter }
 import ./helpers { trip }
 

@@ -35,6 +35,16 @@ pub fn slopes_under(ceilings: [Point], slopes: Slopes, pivot: Point) -> Slopes? 
   left
 }
 
+// The ceiling that a line of this slope touches first as it's raised.
+pub fn lowest(ceilings: [Point], slope: Slope) -> Point? {
+  var found = try ceilings.first()
+  for ceiling in ceilings {
+    if not slope.passes_under(found, ceiling) { found = ceiling }
+  }
+
+  found
+}
+
 // Whether the other ceilings already keep every line under `ceiling`.
 pub fn is_redundant(ceiling: Point, others: [Point], slopes: Slopes) -> Bool {
   claim if result { not others.is_empty() }

@@ -5,7 +5,9 @@
 // assumed about the network is that no message arrives before it's sent.
 part proofs/fit
 
-import ./ceilings { Hull, Line, first_touched, is_exceeded, is_redundant, slopes_under, through }
+import ./ceilings {
+  Hull, Line, first_touched, is_exceeded, is_redundant, lowest, slopes_under, through,
+}
 import ./slopes { Point, Ratio, Slope, Slopes, lift }
 
 // A negative sample is one from before its counter started. 2^48 is 46 years at 192 kHz.
@@ -70,6 +72,41 @@ pub fn Fit.new() -> Fit {
   Fit {}
 }
 
+// The point that a line has to pass under, for a message from x to y.
+pub fn outbound_point(sent: Sample, received: Sample) -> Point {
+  Point { x: sent, y: received + 1 }
+}
+
+// The point that a line has to pass over, for a message from y to x. It's turned, as floors are.
+pub fn inbound_point(sent: Sample, received: Sample) -> Point {
+  Point { x: received + 1, y: sent }.turned()
+}
+
+// Takes in many messages at once, which is quick whatever their order and however many matter.
+pub fn Fit.of(take outbound: List<Point>, take inbound: List<Point>) -> Fit {
+  ceilings = Hull.of(outbound)
+  floors = Hull.of(inbound)
+  Fit { slopes: slopes_between(ceilings.points, floors.points), ceilings, floors }
+}
+
+// The slopes that have a line between the ceilings and the floors. Each end is moved in past the
+// two points that block it most. That's Newton's method, so it takes few steps.
+fn slopes_between(near: [Point], far: [Point]) -> Slopes? {
+  var slopes = any_speed
+  loop {
+    blocked = blockers(near, far, slopes.low) else blockers(near, far, slopes.high)
+    (ceiling, floor) = blocked else return slopes
+    slopes = try slopes.under(ceiling.turned(), floor)
+  }
+}
+
+// A ceiling and a floor that no line of this slope passes between, if there are any.
+fn blockers(near: [Point], far: [Point], slope: Slope) -> (Point, Point)? {
+  ceiling = try lowest(near, slope)
+  floor = try lowest(far, slope)
+  if slope.passes_under(ceiling.turned(), floor) { none } else { (ceiling, floor) }
+}
+
 // Whether no straight line fits the messages, so that one of the counters can't have been steady.
 pub fn Fit.is_contradicted(self) -> Bool {
   claim result == not any line: Line { @allows(line) }
@@ -87,7 +124,7 @@ pub fn Fit.add_outbound(edit self, sent: Sample, received: Sample) -> Bool {
   claim if (old self).is_two_way() { @is_two_way() }
   claim if not result { identical(self, old self) }
 
-  narrow(edit @slopes, edit @ceilings, edit @floors, Point { x: sent, y: received + 1 })
+  narrow(edit @slopes, edit @ceilings, edit @floors, outbound_point(sent, received))
 }
 
 // The same, for a message from y to x.
@@ -99,12 +136,12 @@ pub fn Fit.add_inbound(edit self, sent: Sample, received: Sample) -> Bool {
   claim if (old self).is_two_way() { @is_two_way() }
   claim if not result { identical(self, old self) }
 
-  narrow(edit @slopes, edit @floors, edit @ceilings, Point { x: received + 1, y: sent }.turned())
+  narrow(edit @slopes, edit @floors, edit @ceilings, inbound_point(sent, received))
 }
 
 // Whether a message from x to y gave one of the few points that this fit still keeps.
 pub fn Fit.keeps_outbound(self, sent: Sample, received: Sample) -> Bool {
-  @ceilings.points.has(Point { x: sent, y: received + 1 })
+  @ceilings.points.has(outbound_point(sent, received))
 }
 
 spec fn is_between(line: Line, slopes: Slopes?, near: [Point], far: [Point]) -> Bool {

@@ -101,19 +101,26 @@ type Messages = List<Message> where it.size <= 24
 test "a fit agrees with a search of every line" (messages: Messages, first: i16, extra: u8) {
   span = Span { first, last: Int(first) + extra }
   var fit = Fit.new(), limits = List<Limit>()
+  var outbound = List<Point>(), inbound = List<Point>()
   for message in messages {
     sent = Int(message.sent)
     if message.is_outbound {
       received = sent * 3 / 2 + message.delay
       _ = fit.add_outbound(sent, received)
+      outbound.push(outbound_point(sent, received))
       limits.push(Limit { x: sent, y: received + 1, is_ceiling: true })
     } else {
       received = sent * 2 / 3 + message.delay
       _ = fit.add_inbound(sent, received)
+      inbound.push(inbound_point(sent, received))
       limits.push(Limit { x: received + 1, y: sent, is_ceiling: false })
     }
 
     expect fit.is_contradicted() == model_lines(limits).is_empty()
     expect fit.translate(span) == model_translation(limits, span)
+
+    at_once = Fit.of(outbound, inbound)
+    expect at_once.is_contradicted() == fit.is_contradicted()
+    expect at_once.translate(span) == fit.translate(span)
   }
 }
