@@ -93,12 +93,27 @@ fn read_lines(files: [LogFile]) -> List<Line> {
       text = bytes.utf8() else refuse(source, "this isn't UTF-8 text")
       words = words_before_comment(text.trim_prefix("\u{feff}"))
       if words.is_empty() { continue }
-      statement = cli.parse<Statement>("log", words) catch e { refuse(source, "{e}") }
+      statement = plain_message(words)
+        else (cli.parse<Statement>("log", words) catch e { refuse(source, "{e}") })
       lines.push(Line { source, statement })
     }
   }
 
   lines
+}
+
+// Nearly every line is a message, and this reads the usual kind several times faster than `cli`.
+fn plain_message(words: [Str]) -> Statement? {
+  ["message", from, from_run, sent, to, to_run, received] = words else return none
+  if from.starts_with("-") or to.starts_with("-") { return none }
+  :message(
+    try Name.of(from),
+    try Run.of(try from_run.parse_digits(10)),
+    try Sample.of(try sent.parse_digits(10)),
+    try Name.of(to),
+    try Run.of(try to_run.parse_digits(10)),
+    try Sample.of(try received.parse_digits(10)),
+  )
 }
 
 // The machines and their stops, which every other line is checked against.

@@ -92,3 +92,14 @@ test mistake_in {
 }
 
 expect mistake_in([10, 255]) == "b line 2: this isn't UTF-8 text"
+
+test "the quick way of reading a message agrees with the general one" {
+  var words: List<Str> = ["message", "a", "1", "2", "b", "3", "4"]
+  expect plain_message(words) == :message("a", 1, 2, "b", 3, 4)
+
+  words[each(1..7)] =
+    each("0", "007", "+1", "-1", "1_0", "1.0", "281474976710657", "--", "-x", "é", "a\u{1b}")
+  if plain_message(words) is some(statement) {
+    expect statement == cli.parse<Statement>("log", words)
+  }
+}
