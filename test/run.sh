@@ -42,5 +42,15 @@ expect_text err "line 6: there's no machine attic"
 expect_exit 2 "$PROGRAM" missing
 expect_text err 'no such file or folder'
 
+# Lost output matters more than a contradiction.
+printf 'machine a\nmachine b\nmessage a 1 50 b 1 50\n' > first.log
+echo 'message b 1 60 a 1 40' > second.log
+expect_exit 4 "$PROGRAM" --log first.log - < second.log
+expect_text out 'contradicted  contradicted'
+expect_text err 'first.log line 3, standard input line 1'
+if [ -w /dev/full ]; then
+  expect_exit 3 sh -c '"$PROGRAM" --log first.log second.log > /dev/full'
+fi
+
 expect_exit 0 "$PROGRAM" --help
 expect_text out usage

@@ -1,0 +1,137 @@
+// These tests write the log of a random studio, and compare the printed report with its truth.
+import random { Rng }
+import ./helpers { random_scenario }
+import ./machine { Machine, Time }
+import ./scenario { Scenario, parse }
+import ./session { read_session }
+
+fn report_of(texts: [Text]) -> Report {
+  files = texts.map(text => LogFile { name: "log", bytes: copy text.bytes })
+  report_session(read_session(files), files)
+}
+
+fn reading_at(machine: Machine, time: Time) -> Text? {
+  position = try machine.position(time)
+  "{machine.name} {position.run} {position.sample}"
+}
+
+// Each marker is named for its time. One on each machine's last run shows that the run exists.
+fn setup_lines(studio: Scenario) -> List<Text> {
+  var lines = List<Text>(), marks = studio.markers.map(marker => (marker.machine, marker.time))
+  for index, machine in studio.machines {
+    lines.push("machine {machine.name} --rate {machine.rate}")
+    for at, run in machine.runs {
+      match run.end {
+        some(end) => lines.push("stop {machine.name} {at + 1} {machine.count(end - run.start)}")
+        none => marks.push((index, run.start))
+      }
+    }
+  }
+
+  for (index, time) in marks {
+    reading = reading_at(studio.machines[index], time) else panic("a marker's machine is on")
+    lines.push("marker {time.micros()} {reading}")
+  }
+
+  lines
+}
+
+// A message arrives up to `slip` before it left, which makes the log untrue.
+fn message_lines(studio: Scenario, edit rng: Rng, slip: Duration = 0s) -> List<Text> {
+  var lines = List<Text>()
+  for link in studio.links {
+    for _ in 0..rng.below(20) {
+      lane = if rng.below(2) == 0 { link.out } else { link.back }
+      time = rng.between(1000, 20_000) * 1ms
+      arrival = time + lane.delay + lane.jitter * rng.below(10) / 10 - slip * rng.below(10) / 9
+      sent = reading_at(studio.machines[lane.from], time) else continue
+      received = reading_at(studio.machines[lane.to], arrival) else continue
+      lines.push("message {sent} {received}")
+    }
+  }
+
+  lines
+}
+
+data Table { name: Text, own_machine: Text, rows: List<List<Text>> }
+
+fn marker_tables(report: Report) -> List<Table> {
+  report.text.split_text("\n\n").filter(part => part.starts_with("Marker")).map(part => {
+    lines = part.lines().map(line => line.words().map(word => Text(word)))
+    Table { name: lines[0][1].trim_suffix(","), own_machine: lines[0][4], rows: lines[2..] }
+  })
+}
+
+fn whole(word: Str) -> Int { word.to_int() else panic("expected a whole number") }
+
+fn includes(row: [Text], run: Int, first: Int, last: Int) -> Bool {
+  row[1] == "{run}" and (row[2] == "?" or (whole(row[2]) <= first and last <= whole(row[3])))
+}
+
+test "a true log has no contradiction, and each of its rows is true" (seed: Int) {
+  var rng = random.new(seed)
+  studio = parse(random_scenario(edit rng))
+  report = report_of([(setup_lines(studio) + message_lines(studio, edit rng)).join("\n")])
+  expect report.contradictions.is_empty() and not report.text.contains("contradict")
+  for marker in marker_tables(report) {
+    for machine in studio.machines {
+      rows = marker.rows.filter(row => row[0] == machine.name)
+      is_certain = rows.any(row => row.size == 5)
+      expect rows.size == 1 or (rows.size > 1 and not is_certain)
+      match machine.position(whole(marker.name) * 1us) {
+        some(truth) => expect rows.any(row => includes(row, truth.run, truth.sample, truth.sample))
+        none => expect not is_certain
+      }
+    }
+  }
+}
+
+test "more true messages never widen a row" (seed: Int) {
+  var rng = random.new(seed)
+  studio = parse(random_scenario(edit rng))
+  fewer = (setup_lines(studio) + message_lines(studio, edit rng)).join("\n")
+  before = marker_tables(report_of([fewer]))
+  for at, marker in marker_tables(report_of([fewer, message_lines(studio, edit rng).join("\n")])) {
+    for row in marker.rows {
+      wider = before[at].rows.filter(other => other[0] == row[0])
+      if row[2] == "?" {
+        expect wider.has(row)
+      } else if row[2] != "-" {
+        expect wider.any(other => includes(other, whole(row[1]), whole(row[2]), whole(row[3])))
+      }
+    }
+  }
+}
+
+fn doubtful_lines(edit rng: Rng) -> List<Text> {
+  studio = parse(random_scenario(edit rng))
+  slip = [0s, 50us, 5ms, 1s][rng.below(4)]
+  setup_lines(studio) + message_lines(studio, edit rng, slip)
+}
+
+test "the order of files and lines, and any repeats, never change the report" (seed: Int) {
+  var rng = random.new(seed)
+  lines = doubtful_lines(edit rng)
+  var mixed = lines + List.filled_by(rng.below(30), _ => lines[rng.below(lines.size)])
+  rng.shuffle(edit mixed)
+  files = mixed.chunks(rng.between(1, mixed.size)).map(chunk => chunk.join("\n"))
+  expect report_of(files).text == report_of([lines.join("\n")]).text
+}
+
+test "each contradiction is told, and leaves a marker only its own machine's range" (seed: Int) {
+  var rng = random.new(seed)
+  report = report_of([doubtful_lines(edit rng).join("\n")])
+  markers = marker_tables(report).filter(marker => marker.rows.any(row => row.has("contradict")))
+  misfits = report.text.lines().count(line => line.ends_with("contradicted"))
+  expect report.contradictions.size == misfits + markers.size
+  for at, marker in markers {
+    expect report.contradictions[misfits + at].starts_with("marker {marker.name},")
+    for row in marker.rows {
+      if row[0] == marker.own_machine {
+        expect row.size == 5 and row[4] == "1"
+      } else {
+        expect row[1..].join(" ") == "- ? ? ? exchanges contradict"
+      }
+    }
+  }
+}

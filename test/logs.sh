@@ -1,0 +1,85 @@
+#!/bin/sh
+# Runs the built program on logs of a million messages and 1,000 markers. Each takes about a second.
+set -eu
+
+# Lines up a log, which has to exit with $2 in good time.
+line_up() {
+  code=0
+  timeout 60 "$PROGRAM" --log "$1" > report 2> err || code=$?
+  [ "$code" = "$2" ] || { echo "$1: expected exit code $2, but got $code: $(head -3 err)"; exit 1; }
+}
+
+expect_count() {
+  count=$(grep -c -- "$2" "$1" || true)
+  [ "$count" = "$3" ] || { echo "expected '$2' $3 times in $1, but got $count"; exit 1; }
+}
+
+# Eight hours on 16 machines that are all linked. Machine m runs 10m parts per million fast, and a
+# marker is named for its time, in true samples.
+awk 'BEGIN {
+  for (m = 0; m < 16; m++) print "machine m" m
+  for (i = 0; i < 1000000; i++) {
+    from = i % 16; to = (from + 1 + int(i / 16) % 15) % 16
+    left = i * 1382; arrived = left + 10 + int(rand() * 100)
+    printf "message m%d 1 %.0f m%d 1 %.0f\n",
+      from, left + int(left * from / 100000), to, arrived + int(arrived * to / 100000)
+  }
+  for (i = 1; i <= 1000; i++) {
+    time = i * 1380001
+    printf "marker %.0f m%d 1 %.0f\n", time, i % 16, time + int(time * (i % 16) / 100000)
+  }
+}' > day
+line_up day 0
+awk '
+  /^Marker/ { time = $2 + 0; next }
+  !time || NF == 0 || $1 == "machine" { next }
+  { truth = time + int(time * substr($1, 2) / 100000); rows++ }
+  NF != 5 || truth < $3 || truth > $4 || $5 > 40 { print "bad row: " $0; bad = 1 }
+  END { exit bad || rows != 16000 }
+' report
+
+mv report in_order
+sort -r day > by_sender
+line_up by_sender 0
+cmp in_order report
+
+# The delay falls and rises smoothly, from a least of $1, so that every message counts.
+curve() {
+  awk -v least="$1" 'BEGIN {
+    print "machine a\nmachine b"
+    for (i = 0; i < 500000; i++) {
+      left = i * 1e8; arrived = left + (i - 250000) ^ 2 + least
+      printf "message a 1 %.0f b 1 %.0f\nmessage b 1 %.0f a 1 %.0f\n", left, arrived, left, arrived
+    }
+    for (i = 0; i < 1000; i++) printf "marker k%d a 1 %.0f\n", i, i * 5e10
+  }' > curve
+}
+
+curve 100000000000
+line_up curve 0
+expect_count report '^b  *1  *[0-9]' 1000
+
+curve -1000
+line_up curve 4
+expect_count report 'exchanges contradict' 1000
+expect_count err 'true: curve line [0-9]*\(, curve line [0-9]*\)\{1,2\}$' 1
+
+# One of the links among 16 machines is four samples out, and every marker's range is billions wide.
+awk 'BEGIN {
+  print "machine van"
+  for (time = 0; time <= 1e10; time += 1e10) {
+    for (a = 0; a < 16; a++) {
+      print "machine m" a
+      for (b = 0; b < 16; b++) {
+        sent = time + 4 * (a == 1 && b == 0); received = time + 4 * (a == 0 && b == 1)
+        if (a != b) printf "message m%d 1 %.0f m%d 1 %.0f\n", a, sent, b, received
+      }
+    }
+    printf "message m2 1 %.0f van 1 %.0f\n", time, time + 2e9
+    printf "message van 1 %.0f m2 1 %.0f\n", time + 2e9, time + 4e9
+  }
+  for (i = 0; i < 1000; i++) printf "marker k%d van 1 %.0f\n", i, 5e9 + i
+}' > loop
+line_up loop 4
+expect_count report 'exchanges contradict' 16000
+expect_count err 'a loop of links' 1000
