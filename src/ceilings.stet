@@ -1,5 +1,10 @@
 // The lines that pass at or under every one of some points, which are called ceilings.
-import ./slopes { Coordinate, Point, Ratio, Slope, Slopes, bends_up, lift, steeper_is_higher }
+part proofs/ceilings
+
+import ./slopes {
+  chord, compares_with_chord, is_at_most, order_is_transitive, Coordinate, Point, Ratio, Slope,
+  Slopes, bends_up, lift, steeper_is_higher,
+}
 
 // The line y = (slope.rise * x + lift) / slope.run.
 pub spec data Line { slope: Ratio, lift: Int }
@@ -37,8 +42,15 @@ pub fn slopes_under(ceilings: [Point], slopes: Slopes, pivot: Point) -> Slopes? 
 
 // The ceiling that a line of this slope touches first as it's raised.
 pub fn lowest(ceilings: [Point], slope: Slope) -> Point? {
+  claim (result is none) == ceilings.is_empty()
+  claim if result is some(point) {
+    ceilings.has(point) and through(point, slope.ratio()).is_under(ceilings)
+  }
+
   var found = try ceilings.first()
-  for ceiling in ceilings {
+  for at, ceiling in ceilings {
+    invariant ceilings.has(found) and through(found, slope.ratio()).is_under(ceilings[..at])
+
     if not slope.passes_under(found, ceiling) { found = ceiling }
   }
 
@@ -62,6 +74,13 @@ pub fn is_redundant(ceiling: Point, others: [Point], slopes: Slopes) -> Bool {
 
 // The ceilings that some line can touch, from left to right. They bend up all the way, like a bowl.
 pub type Hull { pub readonly points: List<Point> = [] }
+  claim is_bowl(@points)
+
+spec fn is_bowl(points: [Point]) -> Bool {
+  (every at in 1..points.size { points[at - 1].x < points[at].x }) and every at in 2..points.size {
+    is_at_most(chord(points[at - 2], points[at - 1]), chord(points[at - 1], points[at]))
+  }
+}
 
 pub fn Hull.of(take ceilings: List<Point>) -> Hull {
   claim every line: Line { line.is_under(result.points) == line.is_under(old ceilings) }
@@ -69,17 +88,48 @@ pub fn Hull.of(take ceilings: List<Point>) -> Hull {
 
   ceilings.sort_by_int(ceiling => ceiling.x)
   var points = List<Point>()
-  for ceiling in ceilings {
-    if points.last() is some(last) and last.x == ceiling.x {
-      if last.y <= ceiling.y { continue }
-      _ = points.pop()
-    }
+  for at, ceiling in ceilings {
+    invariant is_bowl(points) and points.is_empty() == (at == 0)
+    invariant at == 0 or points[points.size - 1].x == ceilings[at - 1].x
+    invariant every line: Line { line.is_under(points) == line.is_under(ceilings[..at]) }
 
-    while points is [.., left, middle] and not bends_up(left, middle, ceiling) { _ = points.pop() }
-    points.push(ceiling)
+    extend_bowl(edit points, ceiling)
   }
 
   Hull { points }
+}
+
+// Adds a ceiling at the right, and drops those that it hides.
+fn extend_bowl(edit points: List<Point>, ceiling: Point) {
+  proved require is_bowl(points), points.is_empty() or points[points.size - 1].x <= ceiling.x
+  claim is_bowl(points) and not points.is_empty() and points[points.size - 1].x == ceiling.x
+  claim every line: Line {
+    line.is_under(points) == (line.is_under(old points) and line.lift <= lift(line.slope, ceiling))
+  }
+
+  if points.last() is some(last) and last.x == ceiling.x {
+    proof higher_is_higher(last, ceiling)
+    if last.y <= ceiling.y { return }
+    _ = points.pop()
+  }
+
+  while points is [.., left, middle] and not bends_up(left, middle, ceiling) {
+    invariant is_bowl(points) and (points.is_empty() or points[points.size - 1].x < ceiling.x)
+    invariant every line: Line {
+      if line.lift <= lift(line.slope, ceiling) {
+        line.is_under(points) == line.is_under(old points)
+      }
+    }
+
+    proof middle_is_hidden(left, middle, ceiling)
+    _ = points.pop()
+  }
+
+  proof if points is [.., left, middle] {
+    order_is_transitive(chord(left, middle), chord(middle, ceiling), chord(middle, ceiling))
+  }
+
+  points.push(ceiling)
 }
 
 // Drops the ceilings that rule out no line of their own. Only a handful are usually left.
@@ -132,6 +182,10 @@ pub fn Hull.highest(self, slopes: Slopes, x: Coordinate) -> i128? {
   if @points.is_empty() { return none }
   var at = 0, last = @points.size - 1
   while at < last {
+    invariant 0 <= at <= last < @points.size
+    invariant at == 0 or is_passed(@points[at - 1], @points[at], slopes, x)
+    invariant last == @points.size - 1 or not is_passed(@points[last], @points[last + 1], slopes, x)
+
     middle = (at + last) / 2
     if is_passed(@points[middle], @points[middle + 1], slopes, x) {
       at = middle + 1
@@ -140,9 +194,28 @@ pub fn Hull.highest(self, slopes: Slopes, x: Coordinate) -> i128? {
     }
   }
 
+  prove is_turning_point(@points, slopes, x, at)
   neighbors = @points[max(at - 1, 0)..min(at + 2, @points.size)]
-  touching = slopes_under(neighbors, slopes, @points[at]) else panic("the search ends on a line")
-  highest_through(@points[at], touching, x)
+  prove every slope: Ratio {
+    line = through(@points[at], slope)
+    line.is_under(neighbors) == touches(@points, at, slope)
+      and line.is_under(@points) == touches(@points, at, slope)
+  } by {
+    neighbors_are_enough(@points, at, slope)
+  }
+
+  proof turning_raises(@points, slopes, x, at, Line { slope: slopes.low.ratio(), lift: 0 }, 0)
+  prove through(@points[at], nearest_touching(@points, at, slopes.low.ratio())).is_under(neighbors)
+  touching = slopes_under(neighbors, slopes, @points[at]) else panic("some line touches it")
+  height = highest_through(@points[at], touching, x)
+  prove every line: Line {
+    if slopes.has(line.slope) and line.is_under(@points) { line.is_at_most(x, height) }
+  } by {
+    turning_raises(@points, slopes, x, at, line, height)
+    prove touching.has(nearest_touching(@points, at, line.slope))
+  }
+
+  height
 }
 
 // Whether the highest line at `x` touches `next` or a later ceiling, and so needn't touch

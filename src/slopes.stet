@@ -84,23 +84,27 @@ pub fn Slopes.all_pass_under(self, pivot: Point, point: Point) -> Bool {
 
 // Whether `middle` is under the line between two points on either side of it.
 pub fn bends_up(left: Point, middle: Point, right: Point) -> Bool {
+  claim if left.x < middle.x < right.x {
+    result == not is_at_most(chord(middle, right), chord(left, middle))
+  }
+
   i128(middle.y - left.y) * (right.x - middle.x) < i128(right.y - middle.y) * (middle.x - left.x)
 }
 
 // The slope from one point to another. It means nothing if one is straight above the other.
-spec fn chord(from: Point, to: Point) -> Ratio {
+pub spec fn chord(from: Point, to: Point) -> Ratio {
   if from.x < to.x { return Ratio { rise: to.y - from.y, run: to.x - from.x } }
   Ratio { rise: from.y - to.y, run: max(from.x - to.x, 1) }
 }
 
-proof fn compares_with_chord(slope: Ratio, pivot: Point, point: Point) {
+pub proof fn compares_with_chord(slope: Ratio, pivot: Point, point: Point) {
   spec is_under = lift(slope, pivot) <= lift(slope, point)
   claim if pivot.x < point.x { is_under == is_at_most(slope, chord(pivot, point)) }
   claim if pivot.x > point.x { is_under == is_at_most(chord(pivot, point), slope) }
   claim if pivot.x == point.x { is_under == (pivot.y <= point.y) }
 }
 
-proof fn order_is_transitive(a: Ratio, b: Ratio, c: Ratio) {
+pub proof fn order_is_transitive(a: Ratio, b: Ratio, c: Ratio) {
   claim if is_at_most(a, b) and is_at_most(b, c) { is_at_most(a, c) }
   claim is_at_most(a, b) or is_at_most(b, a)
   claim is_at_most(b, c) or is_at_most(c, b)
