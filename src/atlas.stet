@@ -1,7 +1,7 @@
 // All that one node knows about how the studio's counters relate.
 import ./ceilings { Line }
 import ./counters { Counter, Trip, World, true_lines_obey }
-import ./fit { Fit, any_speed, inbound_point, is_at_least, outbound_point }
+import ./fit { Fit, any_speed, inbound_point, is_at_least, is_between, outbound_point }
 import ./slopes { Point }
 
 pub data Pair { from: Counter, to: Counter }
@@ -26,8 +26,29 @@ pub fn Atlas.new() -> Atlas {
 
 // Takes in a whole log's trips at once.
 pub fn Atlas.of(trips: [Trip]) -> Atlas {
+  // Every trip counts, but only for its own two runs, and nothing else does.
+  claim result.reflects(trips)
+  claim every pair: Pair {
+    result.fits.has(pair) == any trip in trips { joins(trip, pair) }
+  }
+
   var fits = Map<Pair, Fit>()
-  for pair, between in trips.group_by(trip => ordered_pair(trip)) {
+  groups = trips.group_by(trip => ordered_pair(trip))
+  for pair, between in groups {
+    invariant every done, fit in fits {
+      (any trip in trips { joins(trip, done) })
+        and every line: Line { fit.allows(line) == is_left_by(trips, done, line) }
+    }
+
+    invariant every trip in trips {
+      _rest.has(ordered_pair(trip))
+        or (fits.has(Pair { from: trip.sent.counter, to: trip.received.counter })
+          and fits.has(Pair { from: trip.received.counter, to: trip.sent.counter }))
+    }
+
+    prove every trip in trips { between.has(trip) == (ordered_pair(trip) == pair) }
+    prove every trip in between { trips.has(trip) }
+    prove trips.has(between[0]) and ordered_pair(between[0]) == pair
     backward = Pair { from: pair.to, to: pair.from }
     fits[pair] = fit_between(pair, between)
     fits[backward] = fit_between(backward, between)
@@ -36,9 +57,21 @@ pub fn Atlas.of(trips: [Trip]) -> Atlas {
   Atlas { fits }
 }
 
+pub spec fn joins(trip: Trip, pair: Pair) -> Bool {
+  pair == Pair { from: trip.sent.counter, to: trip.received.counter }
+    or pair == Pair { from: trip.received.counter, to: trip.sent.counter }
+}
+
 pub fn fit_between(pair: Pair, trips: [Trip]) -> Fit {
+  claim every line: Line { result.allows(line) == is_left_by(trips, pair, line) }
+
   var outbound = List<Point>(), inbound = List<Point>()
-  for Trip { sent, received } in trips {
+  for at, trip in trips {
+    invariant every line: Line {
+      is_between(line, any_speed, outbound, inbound) == is_left_by(trips[..at], pair, line)
+    }
+
+    Trip { sent, received } = trip
     if pair == Pair { from: sent.counter, to: received.counter } {
       outbound.push(outbound_point(sent.sample, received.sample))
     } else if pair == Pair { from: received.counter, to: sent.counter } {

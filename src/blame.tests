@@ -7,7 +7,7 @@ const desk = Counter { machine: 0, run: 1 }
 const booth = Counter { machine: 1, run: 1 }
 const pair = Pair { from: desk, to: booth }
 
-fn contradict(trips: [Trip]) -> Bool {
+fn are_refuted(trips: [Trip]) -> Bool {
   var atlas = Atlas.new()
   for each_trip in trips { _ = atlas.learn(each_trip) }
   atlas.fits.any((_, fit) => fit.is_contradicted())
@@ -31,8 +31,8 @@ test "at most three messages are blamed, and all of them are needed" (seed: Int)
     }
   })
 
-  if not contradict(trips) { return }
+  if not are_refuted(trips) { return }
   blamed = blame(pair, trips)
-  expect blamed.size <= 3 and blamed.all(one => trips.has(one)) and contradict(blamed)
-  for at in 0..blamed.size { expect not contradict(blamed[..at] + blamed[at + 1..]) }
+  expect blamed.size <= 3 and blamed.all(one => trips.has(one)) and are_refuted(blamed)
+  for at in 0..blamed.size { expect not are_refuted(blamed[..at] + blamed[at + 1..]) }
 }

@@ -84,12 +84,14 @@ spec fn is_bowl(points: [Point]) -> Bool {
 
 pub fn Hull.of(take ceilings: List<Point>) -> Hull {
   claim every line: Line { line.is_under(result.points) == line.is_under(old ceilings) }
+  claim every point in result.points { (old ceilings).has(point) }
   claim result.points.is_empty() == (old ceilings).is_empty()
 
   ceilings.sort_by_int(ceiling => ceiling.x)
   var points = List<Point>()
   for at, ceiling in ceilings {
     invariant is_bowl(points) and points.is_empty() == (at == 0)
+    invariant every point in points { ceilings.has(point) }
     invariant at == 0 or points[points.size - 1].x == ceilings[at - 1].x
     invariant every line: Line { line.is_under(points) == line.is_under(ceilings[..at]) }
 
@@ -103,6 +105,7 @@ pub fn Hull.of(take ceilings: List<Point>) -> Hull {
 fn extend_bowl(edit points: List<Point>, ceiling: Point) {
   proved require is_bowl(points), points.is_empty() or points[points.size - 1].x <= ceiling.x
   claim is_bowl(points) and not points.is_empty() and points[points.size - 1].x == ceiling.x
+  claim every point in points { point == ceiling or (old points).has(point) }
   claim every line: Line {
     line.is_under(points) == (line.is_under(old points) and line.lift <= lift(line.slope, ceiling))
   }
@@ -168,6 +171,7 @@ fn highest_through(pivot: Point, slopes: Slopes, x: Coordinate) -> i128 {
 // one.
 pub fn Hull.highest(self, slopes: Slopes, x: Coordinate) -> i128? {
   claim (result is none) == @points.is_empty()
+  claim if result is some(height) { -(1 << 110) <= height <= 1 << 110 }
 
   // No line is higher.
   claim every line: Line {

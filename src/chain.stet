@@ -4,7 +4,7 @@ part proofs/chain
 import ./atlas { Atlas, Pair }
 import ./counters { Counter, Instant, Reading, World, true_spans_overlap, truth_is_carried }
 import ./fit { Fit, Span, knowing_more_never_widens }
-import ./lineage { Lineage }
+import ./lineage { Lineage, is_true_step }
 
 // The samples that each counter could have been at, at one instant. A counter that isn't listed
 // could have been anywhere.
@@ -58,6 +58,12 @@ spec fn are_justified(spans: Spans, atlas: Atlas, origin: Reading) -> Bool {
   }
 }
 
+spec fn is_sound(lineage: Lineage?, atlas: Atlas, spans: Spans) -> Bool {
+  every world: World {
+    if lineage is some(watch) and atlas.is_true_of(world) { watch.is_true_of(world, spans) }
+  }
+}
+
 // How many times `locate` carries a span before it watches for loops. One that disagrees by a few
 // samples takes just those off a span each time around. If that stops soon, the rest is the answer.
 fn patience(atlas: Atlas) -> Int { max(10_000, 10 * atlas.fits.size) }
@@ -82,7 +88,14 @@ pub fn locate(atlas: Atlas, origin: Reading) -> Spans {
   // Every route has been used, and nothing else has.
   claim if succeeds { are_settled(result, atlas, origin) }
   claim every other: Spans {
-    if are_settled(other, atlas, origin) { succeeds and are_within(other, result) }
+    if are_settled(other, atlas, origin) {
+      fails Contradiction.circuit(_) or (succeeds and are_within(other, result))
+    }
+  }
+
+  // A loop is only blamed if no steady counters could have made these exchanges.
+  claim if fails Contradiction.circuit(_) {
+    not any world: World { atlas.is_true_of(world) }
   }
 
   // No span is given for a counter whose exchanges contradict each other, and none is blamed
@@ -99,39 +112,41 @@ pub fn locate(atlas: Atlas, origin: Reading) -> Spans {
   spec fits = atlas.fits.entry_list()
   pairs_from = atlas.pairs_from()
   var spans = Spans(), stale = Set<Pair>()
-  var lineage: Lineage? = none, carried = 0, next_watch = patience(atlas)
+  var lineage: Lineage? = none, period = patience(atlas), left = period
   spans[origin.counter] = Span { first: origin.sample, last: origin.sample }
   if pairs_from.get(origin.counter) is some(pairs) { stale.extend(pairs) }
   while not stale.is_empty() {
     decreases (total_slack(fits, spans), stale.size)
+    invariant period > 0
     invariant confines(spans, origin.counter, Span { first: origin.sample, last: origin.sample })
     invariant every pair, fit in atlas.fits { stale.has(pair) or is_used_up(pair, fit, spans) }
     invariant every pair in stale { atlas.fits.has(pair) }
-    invariant are_justified(spans, atlas, origin)
+    invariant are_justified(spans, atlas, origin) and is_sound(lineage, atlas, spans)
 
     // A lineage only sees a loop that a limit was already in, so it starts afresh now and then.
-    if carried >= next_watch {
+    if left <= 0 {
       lineage = Lineage.new()
-      next_watch = 2 * carried
+      if period < 1 << 60 { period *= 2 }
+      left = period
     }
 
     spec slack_before = total_slack(fits, spans)
     round = replace(edit stale, Set())
-    carried += round.size
+    left -= round.size
     for pair in round {
       invariant every other, fit in atlas.fits {
         _rest.has(other) or stale.has(other) or is_used_up(other, fit, spans)
       }
 
       invariant every other in stale { atlas.fits.has(other) }
-      invariant are_justified(spans, atlas, origin)
+      invariant are_justified(spans, atlas, origin) and is_sound(lineage, atlas, spans)
       invariant total_slack(fits, spans) + min(stale.size, 1) <= slack_before
 
       spec before = spans
       match carry(edit spans, pair, atlas.fits[pair]) {
         :unchanged => {}
         :narrowed(wider) => {
-          if edit lineage is some(watch) and watch.closes_loop(pair, wider, spans[pair.to]) {
+          if edit lineage is some(watch) and watch.closes_loop(pair, wider, spans) {
             fail Contradiction.circuit(pair.to)
           }
 
@@ -154,7 +169,19 @@ fn carry(edit spans: Spans, pair: Pair, fit: Fit) -> Progress {
   claim are_within(spans, old spans)
   claim if result is :contradicted(:exchanges(blamed)) { blamed == pair and fit.is_contradicted() }
   claim if result is :unchanged { identical(spans, old spans) }
-  claim if result is :narrowed(_) { spans.get(pair.to) != (old spans).get(pair.to) }
+  claim if result is :narrowed(wider) {
+    wider == (old spans).get(pair.to) and spans.get(pair.to) != wider
+  }
+
+  claim result is not :contradicted(:circuit(_))
+  claim every world: World {
+    if result is :narrowed(_)
+        and pair.from != pair.to
+        and fit.allows(world.relation(pair.from, pair.to)) {
+      is_true_step(world, pair, old spans, spans)
+    }
+  }
+
   claim every counter: Counter {
     counter == pair.to or spans.get(counter) == (old spans).get(counter)
   }
@@ -203,7 +230,14 @@ fn carry(edit spans: Spans, pair: Pair, fit: Fit) -> Progress {
 // Learning more never widens a span or loses one, however many links away its counter is.
 pub proof fn chains_never_widen(earlier: Atlas, later: Atlas, origin: Reading) {
   require later.refines(earlier)
-  claim if locate(later, origin) returns after { are_within(after, locate(earlier, origin)) }
+  claim if locate(later, origin) returns after and locate(earlier, origin) returns before {
+    are_within(after, before)
+  }
+
+  // Knowing less can't meet a contradiction, other than a loop that takes too long to settle.
+  claim if locate(later, origin) succeeds and locate(earlier, origin) fails why {
+    why is :circuit(_)
+  }
 
   if locate(later, origin) returns after {
     prove every pair, fit in earlier.fits { is_used_up(pair, fit, after) } by {

@@ -3,7 +3,7 @@ part proofs/counters
 
 import ./ceilings { Line }
 import ./fit { Sample, Span, any_speed, is_at_least, maps_into }
-import ./slopes { Ratio }
+import ./slopes { Ratio, is_at_most }
 
 // A machine's counter from one reset to the next. Each run has a counter of its own, which is
 // what keeps the readings from before and after a reset apart.
@@ -49,6 +49,13 @@ pub spec fn World.relation(self, from: Counter, to: Counter) -> Line {
     slope: Ratio { rise: y.slope.rise * x.slope.run, run: y.slope.run * x.slope.rise },
     lift: y.lift * x.slope.rise - y.slope.rise * x.lift,
   }
+}
+
+// When a counter reaches a position, in ticks.
+pub spec fn World.time_at(self, counter: Counter, position: Int) -> Ratio {
+  opaque
+  line = @motion(counter).line
+  Ratio { rise: line.slope.run * position - line.lift, run: line.slope.rise }
 }
 
 // Whether both readings are true and the message took no less than no time, however long that

@@ -40,6 +40,12 @@ pub type Fit {
 }
   claim if @slopes is some(slopes) { has_room(slopes, @ceilings.points, @floors.points) }
 
+spec fn has_gap(slope: Ratio, near: [Point], far: [Point]) -> Bool {
+  every ceiling in near {
+    every floor in far { lift(slope, ceiling.turned()) <= lift(slope, floor) }
+  }
+}
+
 // Whether each of these slopes rises, and has a line that fits between the ceilings and the floors.
 spec fn has_room(slopes: Slopes, near: [Point], far: [Point]) -> Bool {
   every slope: Ratio {
@@ -84,6 +90,12 @@ pub fn inbound_point(sent: Sample, received: Sample) -> Point {
 
 // Takes in many messages at once, which is quick whatever their order and however many matter.
 pub fn Fit.of(take outbound: List<Point>, take inbound: List<Point>) -> Fit {
+  claim every line: Line {
+    result.allows(line) == is_between(line, any_speed, old outbound, old inbound)
+  }
+
+  claim result.is_two_way() == (not (old outbound).is_empty() and not (old inbound).is_empty())
+
   ceilings = Hull.of(outbound)
   floors = Hull.of(inbound)
   Fit { slopes: slopes_between(ceilings.points, floors.points), ceilings, floors }
@@ -92,9 +104,23 @@ pub fn Fit.of(take outbound: List<Point>, take inbound: List<Point>) -> Fit {
 // The slopes that have a line between the ceilings and the floors. Each end is moved in past the
 // two points that block it most. That's Newton's method, so it takes few steps.
 fn slopes_between(near: [Point], far: [Point]) -> Slopes? {
+  claim if result is some(slopes) { has_room(slopes, near, far) }
+  claim every line: Line {
+    is_between(line, result, near, far) == is_between(line, any_speed, near, far)
+  }
+
   var slopes = any_speed
   loop {
+    invariant every slope: Ratio {
+      if slopes.has(slope) { any_speed.has(slope) }
+    }
+
+    invariant every line: Line {
+      is_between(line, slopes, near, far) == is_between(line, any_speed, near, far)
+    }
+
     blocked = blockers(near, far, slopes.low) else blockers(near, far, slopes.high)
+    proof if blocked is none { room_at_both_ends(slopes, near, far) }
     (ceiling, floor) = blocked else return slopes
     slopes = try slopes.under(ceiling.turned(), floor)
   }
@@ -102,6 +128,9 @@ fn slopes_between(near: [Point], far: [Point]) -> Slopes? {
 
 // A ceiling and a floor that no line of this slope passes between, if there are any.
 fn blockers(near: [Point], far: [Point], slope: Slope) -> (Point, Point)? {
+  claim if result is some((ceiling, floor)) { near.has(ceiling) and far.has(floor) }
+  claim if result is none { has_gap(slope.ratio(), near, far) }
+
   ceiling = try lowest(near, slope)
   floor = try lowest(far, slope)
   if slope.passes_under(ceiling.turned(), floor) { none } else { (ceiling, floor) }
@@ -144,7 +173,7 @@ pub fn Fit.keeps_outbound(self, sent: Sample, received: Sample) -> Bool {
   @ceilings.points.has(outbound_point(sent, received))
 }
 
-spec fn is_between(line: Line, slopes: Slopes?, near: [Point], far: [Point]) -> Bool {
+pub spec fn is_between(line: Line, slopes: Slopes?, near: [Point], far: [Point]) -> Bool {
   slopes is some(range)
     and range.has(line.slope)
     and line.is_under(near)

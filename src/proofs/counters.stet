@@ -88,3 +88,17 @@ proof fn relation_compares(
   prove line.slope.rise * x + line.lift - line.slope.run * y
     == y_lead * world.motion(from).line.slope.rise - x_lead * world.motion(to).line.slope.rise
 }
+
+pub proof fn later_positions_take_longer(world: World, counter: Counter, a: Int, b: Int) {
+  claim is_at_most(world.time_at(counter, a), world.time_at(counter, b)) == (a <= b)
+
+  spec line = world.motion(counter).line
+  prove (line.slope.run * a * line.slope.rise <= line.slope.run * b * line.slope.rise) == (a <= b)
+}
+
+// The true line compares the times at which two counters reach their positions.
+pub proof fn relation_orders_times(world: World, from: Counter, to: Counter, x: Int, y: Int) {
+  spec line = world.relation(from, to)
+  claim line.is_at_most(x, y) == is_at_most(world.time_at(from, x), world.time_at(to, y))
+  claim is_at_least(line, x, y) == is_at_most(world.time_at(to, y), world.time_at(from, x))
+}

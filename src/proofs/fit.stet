@@ -74,3 +74,17 @@ pub proof fn limits_need_both_ways(fit: Fit, from: Span, to: Span) {
     prove not maps_into(raised, from, to) and not maps_into(lowered, from, to)
   }
 }
+
+// If the flattest and the steepest lines can pass between the points, so can those in between.
+proof fn room_at_both_ends(slopes: Slopes, near: [Point], far: [Point]) {
+  require has_gap(slopes.low.ratio(), near, far), has_gap(slopes.high.ratio(), near, far)
+  require every slope: Ratio {
+    if slopes.has(slope) { any_speed.has(slope) }
+  }
+
+  claim has_room(slopes, near, far)
+
+  prove every ceiling in near {
+    every floor in far { slopes.all_pass_under(ceiling.turned(), floor) }
+  }
+}
