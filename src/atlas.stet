@@ -1,7 +1,9 @@
 // All that one node knows about how the studio's counters relate.
 import ./ceilings { Line }
 import ./counters { Counter, Trip, World, true_lines_obey }
-import ./fit { Fit, any_speed, inbound_point, is_at_least, is_between, outbound_point }
+import ./fit {
+  Fit, any_speed, fewer_lines_refine, inbound_point, is_at_least, is_between, outbound_point,
+}
 import ./slopes { Point }
 
 pub data Pair { from: Counter, to: Counter }
@@ -172,4 +174,46 @@ pub fn Atlas.pairs_from(self) -> Map<Counter, List<Pair>> {
   }
 
   @fits.keys().group_by(pair => pair.from)
+}
+
+// True trips never contradict each other, and never rule out the true lines.
+pub proof fn true_trips_fit(world: World, trips: [Trip]) {
+  require every trip in trips { world.permits(trip) }
+  claim if Atlas.of(trips) returns atlas {
+    atlas.is_true_of(world) and every _, fit in atlas.fits { not fit.is_contradicted() }
+  }
+
+  if Atlas.of(trips) returns atlas {
+    prove every pair, fit in atlas.fits { fit.allows(world.relation(pair.from, pair.to)) } by {
+      spec line = world.relation(pair.from, pair.to)
+      prove every trip in trips {
+        obeys(line, pair, trip) and if joins(trip, pair) { any_speed.has(line.slope) }
+      } by {
+        true_lines_obey(world, trip)
+      }
+
+      prove atlas.allows(pair, line)
+    }
+  }
+}
+
+pub proof fn more_trips_refine(world: World, fewer: [Trip], more: [Trip]) {
+  require every trip in more { world.permits(trip) }, every trip in fewer { more.has(trip) }
+  claim if Atlas.of(fewer) returns earlier and Atlas.of(more) returns later {
+    later.refines(earlier)
+  }
+
+  true_trips_fit(world, more)
+  if Atlas.of(fewer) returns earlier and Atlas.of(more) returns later {
+    prove every pair, before in earlier.fits {
+      later.fits.get(pair) is some(after) and after.refines(before)
+    } by {
+      prove later.fits.has(pair)
+      prove every line: Line {
+        if later.allows(pair, line) { earlier.allows(pair, line) }
+      }
+
+      fewer_lines_refine(before, later.fits[pair])
+    }
+  }
 }

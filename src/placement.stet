@@ -33,6 +33,12 @@ fn Recording.had_surely_not_stopped(self) -> Bool {
 pub data Overlap { earlier: Size, later: Size }
 
 pub fn find_overlap(recordings: [Recording]) -> Overlap? {
+  claim (result is not none) == any later in 0..recordings.size {
+    any earlier in 0..later {
+      recordings[later].had_surely_begun() and recordings[earlier].had_surely_not_stopped()
+    }
+  }
+
   earlier = try recordings.find_where(recording => recording.had_surely_not_stopped())
   later = try recordings.find_last_where(recording => recording.had_surely_begun())
   if earlier >= later { return none }
@@ -189,6 +195,15 @@ pub spec fn follow(later: [Recording], earlier: [Recording]) -> Bool {
           later[at].stopped_at == before.stopped_at
         }
     }
+}
+
+// A machine that's certain to be recording has a run that had surely begun and not stopped.
+pub proof fn certainty_has_a_run(recordings: [Recording]) {
+  claim if place(recordings).is_certain {
+    any recording in recordings {
+      recording.had_surely_begun() and recording.had_surely_not_stopped()
+    }
+  }
 }
 
 pub proof fn placements_never_widen(earlier: [Recording], later: [Recording]) {

@@ -1,8 +1,15 @@
 // Works out where a real session's markers are on every machine, from all of its messages at once.
-import ./atlas { Atlas }
-import ./chain { Contradiction, Spans, locate }
-import ./counters { Counter, Reading }
-import ./placement { Overlap, Placement, Recording, find_overlap, place, place_exactly }
+part proofs/survey
+
+import ./atlas { Atlas, more_trips_refine, true_trips_fit }
+import ./chain { Contradiction, Spans, are_true, are_within, chains_never_widen, locate }
+import ./counters { Counter, Instant, Reading, Trip, World }
+import ./fit { Sample, Span, is_at_least }
+import ./machine { Position }
+import ./placement {
+  Overlap, Placement, Recording, admits, are_numbered, certainty_has_a_run, find_overlap, follow,
+  is_possible, may_be_off, place, place_exactly, placements_never_widen,
+}
 import ./session { Workstation }
 
 pub type Conflict = links(Contradiction) | runs(machine: Size, Overlap)
@@ -12,23 +19,228 @@ pub type Finding =
   | contradicted(Conflict)
 
 pub fn survey(machines: [Workstation], atlas: Atlas, origin: Reading) -> Finding {
-  spans = locate(atlas, origin) catch why { return :contradicted(:links(why)) }
-  var placements = List<Placement>()
-  for index, machine in machines {
-    found = recordings(machine, index, spans)
-    if find_overlap(found) is some(overlap) { return :contradicted(:runs(index, overlap)) }
-    is_own = index == origin.counter.machine
-    placements.push(
-      if is_own { place_exactly(origin.counter.run, origin.sample) } else { place(found) }
-    )
+  // A marker is placed just when its routes meet no contradiction, and no machine is in two runs.
+  claim (result is :placed(_))
+    == (locate(atlas, origin) returns spans
+      and every index, machine in machines { not is_in_two_runs(machine, index, spans) })
+
+  // If all that it's given is true, it meets none, and is right about where each machine was.
+  claim every past: Past {
+    every instant: Instant {
+      if past.has_all_stops(machines)
+          and atlas.is_true_of(past.world)
+          and past.world.shows(origin, instant) {
+        result is :placed(placements) and past.bears_all_out(placements, machines, origin, instant)
+      }
+    }
   }
 
-  :placed(placements)
+  spans = locate(atlas, origin) catch why { return :contradicted(:links(why)) }
+  if first_overlap(machines, spans) is some(conflict) { return :contradicted(conflict) }
+  :placed(List.filled_by(machines.size, index => place_on(machines[index], index, origin, spans)))
+}
+
+// Whether the spans are surely both before one run's stop, and in or after a later run.
+spec fn is_in_two_runs(machine: Workstation, index: Size, spans: Spans) -> Bool {
+  any later in 0..machine.stops.size {
+    any earlier in 0..later {
+      spans.get(Counter { machine: index, run: later + 1 }) is some(span)
+        and span.first >= 0
+        and if machine.stops[earlier] is some(stop) {
+          spans.get(Counter { machine: index, run: earlier + 1 }) is some(other)
+            and other.last < stop
+        }
+    }
+  }
+}
+
+fn first_overlap(machines: [Workstation], spans: Spans) -> Conflict? {
+  claim (result is none)
+    == every index, machine in machines { not is_in_two_runs(machine, index, spans) }
+  claim every past: Past {
+    every instant: Instant {
+      if past.has_all_stops(machines) and are_true(spans, past.world, instant) { result is none }
+    }
+  } by {
+    if past.has_all_stops(machines) and are_true(spans, past.world, instant) {
+      prove every index, machine in machines { not is_in_two_runs(machine, index, spans) } by {
+        truth_is_placed(past, machine, index, spans, instant)
+      }
+    }
+  }
+
+  for index, machine in machines {
+    invariant every done in 0..index { not is_in_two_runs(machines[done], done, spans) }
+
+    if overlap_on(machine, index, spans) is some(overlap) { return :runs(index, overlap) }
+  }
+
+  none
+}
+
+fn overlap_on(machine: Workstation, index: Size, spans: Spans) -> Overlap? {
+  claim (result is not none) == is_in_two_runs(machine, index, spans)
+
+  found = recordings(machine, index, spans)
+  prove every at in 0..found.size {
+    found[at].stopped_at == machine.stops[at]
+      and found[at].span == spans.get(Counter { machine: index, run: at + 1 })
+  }
+
+  find_overlap(found)
+}
+
+fn place_on(machine: Workstation, index: Size, origin: Reading, spans: Spans) -> Placement {
+  claim every past: Past {
+    every instant: Instant {
+      if index != origin.counter.machine
+          and past.has_stops(machine, index)
+          and are_true(spans, past.world, instant) {
+        past.bears_out(result, machine.stops.size, index, instant)
+      }
+    }
+  } by {
+    truth_is_placed(past, machine, index, spans, instant)
+  }
+
+  if index == origin.counter.machine { return place_exactly(origin.counter.run, origin.sample) }
+  place(recordings(machine, index, spans))
 }
 
 fn recordings(machine: Workstation, index: Size, spans: Spans) -> List<Recording> {
+  claim result.size == machine.stops.size
+  claim every at, recording in result {
+    recording.run == at + 1
+      and recording.stopped_at == machine.stops[at]
+      and recording.span == spans.get(Counter { machine: index, run: at + 1 })
+  }
+
   List.filled_by(machine.stops.size, at => {
     span = spans.get(Counter { machine: index, run: at + 1 })
     Recording { run: at + 1, stopped_at: machine.stops[at], span }
   })
+}
+
+// What really happened: how each counter moved, and when each run that's over ended.
+pub spec data Past { world: World, ends: SpecMap<Counter, Instant> }
+
+// Whether each stop is a true reading, and no later run had begun before it.
+spec fn Past.has_stops(self, machine: Workstation, index: Size) -> Bool {
+  every at, stop in machine.stops {
+    counter = Counter { machine: index, run: at + 1 }
+    match stop {
+      some(sample) => @ends.get(counter) is some(end)
+        and @world.shows(Reading { counter, sample }, end)
+        and every later in at + 1..machine.stops.size {
+          @world.motion(Counter { machine: index, run: later + 1 }).line.is_at_most(end.ticks, 0)
+        }
+      none => @ends.get(counter) is none and at == machine.stops.size - 1
+    }
+  }
+}
+
+spec fn Past.is_recording(self, counter: Counter, instant: Instant) -> Bool {
+  is_at_least(@world.motion(counter).line, instant.ticks, 0)
+    and if @ends.get(counter) is some(end) { instant.ticks < end.ticks }
+}
+
+// Whether the placement has the true sample if the machine was recording, and is only certain then.
+spec fn Past.bears_out(
+  self,
+  placement: Placement,
+  runs: Int,
+  index: Size,
+  instant: Instant,
+) -> Bool {
+  (every at in 0..runs {
+    every sample: Sample {
+      counter = Counter { machine: index, run: at + 1 }
+      if @is_recording(counter, instant) and @world.shows(Reading { counter, sample }, instant) {
+        placement.is_true_of(Position { run: at + 1, sample })
+      }
+    }
+  })
+    and if placement.is_certain {
+      any at in 0..runs {
+        @is_recording(Counter { machine: index, run: at + 1 }, instant)
+      }
+    }
+}
+
+spec fn Past.has_all_stops(self, machines: [Workstation]) -> Bool {
+  every index, machine in machines { @has_stops(machine, index) }
+}
+
+// The marker's own machine just has the logged reading.
+spec fn Past.bears_all_out(
+  self,
+  placements: [Placement],
+  machines: [Workstation],
+  origin: Reading,
+  instant: Instant,
+) -> Bool {
+  placements.size == machines.size and every index, machine in machines {
+    if index == origin.counter.machine {
+      placements[index] == place_exactly(origin.counter.run, origin.sample)
+    } else {
+      @bears_out(placements[index], machine.stops.size, index, instant)
+    }
+  }
+}
+
+// Whether the clocks were steady, and every message and stop is true.
+spec fn Past.is_logged_by(self, machines: [Workstation], trips: [Trip]) -> Bool {
+  @has_all_stops(machines) and every trip in trips { @world.permits(trip) }
+}
+
+// A true log has no contradiction, and is right about where each machine was at every marker.
+pub proof fn true_logs_are_right(
+  past: Past,
+  machines: [Workstation],
+  trips: [Trip],
+  origin: Reading,
+  instant: Instant,
+) {
+  require past.is_logged_by(machines, trips), past.world.shows(origin, instant)
+
+  claim if Atlas.of(trips) returns atlas and survey(machines, atlas, origin) returns finding {
+    finding is :placed(placements) and past.bears_all_out(placements, machines, origin, instant)
+  }
+
+  true_trips_fit(past.world, trips)
+}
+
+// More true messages never widen a row, or bring back a run that was ruled out.
+pub proof fn more_messages_never_widen(
+  past: Past,
+  machines: [Workstation],
+  fewer: [Trip],
+  more: [Trip],
+  origin: Reading,
+  index: Size,
+) {
+  require past.is_logged_by(machines, more), every trip in fewer { more.has(trip) }
+  require index < machines.size
+
+  claim if Atlas.of(fewer) returns earlier
+      and Atlas.of(more) returns later
+      and survey(machines, earlier, origin) returns :placed(wide)
+      and survey(machines, later, origin) returns :placed(narrow) {
+    narrow[index].is_within(wide[index], machines[index].stops.size)
+  }
+
+  if Atlas.of(fewer) returns earlier and Atlas.of(more) returns later {
+    more_trips_refine(past.world, fewer, more)
+    chains_never_widen(earlier, later, origin)
+    if locate(earlier, origin) returns before and locate(later, origin) returns after {
+      narrower_spans_narrow_rows(past, machines[index], index, origin, before, after)
+
+      if survey(machines, earlier, origin) returns :placed(wide)
+          and survey(machines, later, origin) returns :placed(narrow) {
+        prove identical(wide[index], place_on(machines[index], index, origin, before))
+        prove identical(narrow[index], place_on(machines[index], index, origin, after))
+        prove narrow[index].is_within(wide[index], machines[index].stops.size)
+      }
+    }
+  }
 }

@@ -88,3 +88,31 @@ proof fn room_at_both_ends(slopes: Slopes, near: [Point], far: [Point]) {
     every floor in far { slopes.all_pass_under(ceiling.turned(), floor) }
   }
 }
+
+// A fit that's missing either direction allows lines as high or as low as you like.
+pub proof fn fewer_lines_refine(earlier: Fit, later: Fit) {
+  require not later.is_contradicted(),
+    every line: Line {
+      if later.allows(line) { earlier.allows(line) }
+    }
+
+  claim later.refines(earlier)
+
+  prove every line: Line {
+    if later.allows(line) and earlier.is_two_way() { later.is_two_way() }
+  } by {
+    if earlier.is_two_way() {
+      spec raised = Line {
+        ..line,
+        lift: max(line.lift, lift(line.slope, earlier.ceilings.points[0]) + 1),
+      }
+
+      spec lowered = Line {
+        ..line,
+        lift: min(line.lift, -lift(line.slope, earlier.floors.points[0]) - 1),
+      }
+
+      prove not later.allows(raised) and not later.allows(lowered)
+    }
+  }
+}
