@@ -191,8 +191,6 @@ pub proof fn true_trips_fit(world: World, trips: [Trip]) {
       } by {
         true_lines_obey(world, trip)
       }
-
-      prove atlas.allows(pair, line)
     }
   }
 }
@@ -208,11 +206,6 @@ pub proof fn more_trips_refine(world: World, fewer: [Trip], more: [Trip]) {
     prove every pair, before in earlier.fits {
       later.fits.get(pair) is some(after) and after.refines(before)
     } by {
-      prove later.fits.has(pair)
-      prove every line: Line {
-        if later.allows(pair, line) { earlier.allows(pair, line) }
-      }
-
       fewer_lines_refine(before, later.fits[pair])
     }
   }

@@ -48,9 +48,7 @@ pub fn lowest(ceilings: [Point], slope: Slope) -> Point? {
   }
 
   var found = try ceilings.first()
-  for at, ceiling in ceilings {
-    invariant ceilings.has(found) and through(found, slope.ratio()).is_under(ceilings[..at])
-
+  for ceiling in ceilings {
     if not slope.passes_under(found, ceiling) { found = ceiling }
   }
 
@@ -90,9 +88,6 @@ pub fn Hull.of(take ceilings: List<Point>) -> Hull {
   ceilings.sort_by_int(ceiling => ceiling.x)
   var points = List<Point>()
   for at, ceiling in ceilings {
-    invariant is_bowl(points) and points.is_empty() == (at == 0)
-    invariant every point in points { ceilings.has(point) }
-    invariant at == 0 or points[points.size - 1].x == ceilings[at - 1].x
     invariant every line: Line { line.is_under(points) == line.is_under(ceilings[..at]) }
 
     extend_bowl(edit points, ceiling)
@@ -111,18 +106,12 @@ fn extend_bowl(edit points: List<Point>, ceiling: Point) {
   }
 
   if points.last() is some(last) and last.x == ceiling.x {
-    proof higher_is_higher(last, ceiling)
     if last.y <= ceiling.y { return }
     _ = points.pop()
   }
 
   while points is [.., left, middle] and not bends_up(left, middle, ceiling) {
     invariant is_bowl(points) and (points.is_empty() or points[points.size - 1].x < ceiling.x)
-    invariant every line: Line {
-      if line.lift <= lift(line.slope, ceiling) {
-        line.is_under(points) == line.is_under(old points)
-      }
-    }
 
     proof middle_is_hidden(left, middle, ceiling)
     _ = points.pop()
@@ -186,7 +175,6 @@ pub fn Hull.highest(self, slopes: Slopes, x: Coordinate) -> i128? {
   if @points.is_empty() { return none }
   var at = 0, last = @points.size - 1
   while at < last {
-    invariant 0 <= at <= last < @points.size
     invariant at == 0 or is_passed(@points[at - 1], @points[at], slopes, x)
     invariant last == @points.size - 1 or not is_passed(@points[last], @points[last + 1], slopes, x)
 
@@ -198,7 +186,6 @@ pub fn Hull.highest(self, slopes: Slopes, x: Coordinate) -> i128? {
     }
   }
 
-  prove is_turning_point(@points, slopes, x, at)
   neighbors = @points[max(at - 1, 0)..min(at + 2, @points.size)]
   prove every slope: Ratio {
     line = through(@points[at], slope)
@@ -209,14 +196,12 @@ pub fn Hull.highest(self, slopes: Slopes, x: Coordinate) -> i128? {
   }
 
   proof turning_raises(@points, slopes, x, at, Line { slope: slopes.low.ratio(), lift: 0 }, 0)
-  prove through(@points[at], nearest_touching(@points, at, slopes.low.ratio())).is_under(neighbors)
   touching = slopes_under(neighbors, slopes, @points[at]) else panic("some line touches it")
   height = highest_through(@points[at], touching, x)
   prove every line: Line {
     if slopes.has(line.slope) and line.is_under(@points) { line.is_at_most(x, height) }
   } by {
     turning_raises(@points, slopes, x, at, line, height)
-    prove touching.has(nearest_touching(@points, at, line.slope))
   }
 
   height

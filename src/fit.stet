@@ -111,10 +111,6 @@ fn slopes_between(near: [Point], far: [Point]) -> Slopes? {
 
   var slopes = any_speed
   loop {
-    invariant every slope: Ratio {
-      if slopes.has(slope) { any_speed.has(slope) }
-    }
-
     invariant every line: Line {
       is_between(line, slopes, near, far) == is_between(line, any_speed, near, far)
     }

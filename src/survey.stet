@@ -70,8 +70,6 @@ fn first_overlap(machines: [Workstation], spans: Spans) -> Conflict? {
   }
 
   for index, machine in machines {
-    invariant every done in 0..index { not is_in_two_runs(machines[done], done, spans) }
-
     if overlap_on(machine, index, spans) is some(overlap) { return :runs(index, overlap) }
   }
 
@@ -82,10 +80,6 @@ fn overlap_on(machine: Workstation, index: Size, spans: Spans) -> Overlap? {
   claim (result is not none) == is_in_two_runs(machine, index, spans)
 
   found = recordings(machine, index, spans)
-  prove every at in 0..found.size {
-    found[at].stopped_at == machine.stops[at]
-      and found[at].span == spans.get(Counter { machine: index, run: at + 1 })
-  }
 
   find_overlap(found)
 }
@@ -234,13 +228,6 @@ pub proof fn more_messages_never_widen(
     chains_never_widen(earlier, later, origin)
     if locate(earlier, origin) returns before and locate(later, origin) returns after {
       narrower_spans_narrow_rows(past, machines[index], index, origin, before, after)
-
-      if survey(machines, earlier, origin) returns :placed(wide)
-          and survey(machines, later, origin) returns :placed(narrow) {
-        prove identical(wide[index], place_on(machines[index], index, origin, before))
-        prove identical(narrow[index], place_on(machines[index], index, origin, after))
-        prove narrow[index].is_within(wide[index], machines[index].stops.size)
-      }
     }
   }
 }

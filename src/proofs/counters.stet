@@ -91,9 +91,6 @@ proof fn relation_compares(
 
 pub proof fn later_positions_take_longer(world: World, counter: Counter, a: Int, b: Int) {
   claim is_at_most(world.time_at(counter, a), world.time_at(counter, b)) == (a <= b)
-
-  spec line = world.motion(counter).line
-  prove (line.slope.run * a * line.slope.rise <= line.slope.run * b * line.slope.rise) == (a <= b)
 }
 
 // The true line compares the times at which two counters reach their positions.

@@ -44,9 +44,6 @@ proof fn tightness_is_transitive(
   claim if is_as_tight(world, end, a, x, b, y) and is_as_tight(world, end, b, y, c, z) {
     is_as_tight(world, end, a, x, c, z)
   }
-
-  order_is_transitive(world.time_at(a, x), world.time_at(b, y), world.time_at(c, z))
-  order_is_transitive(world.time_at(c, z), world.time_at(b, y), world.time_at(a, x))
 }
 
 proof fn step_only_loosens(
@@ -74,14 +71,10 @@ proof fn step_only_loosens(
     spec (source, after) = (edge(wide[pair.from], end), edge(narrow[pair.to], end))
     spec origin = edge(wide[start], end)
     spec before = edge(wide.get(pair.to) else narrow[pair.to], end)
-    later_positions_take_longer(world, pair.from, source, source)
     later_positions_take_longer(world, pair.to, before, after)
     later_positions_take_longer(world, pair.to, after, before)
     relation_orders_times(world, pair.from, pair.to, source, after)
     tightness_is_transitive(world, end, start, origin, pair.from, source, pair.to, after)
-    prove if has_moved {
-      is_as_tight(world, end, start, origin, pair.to, after) and start != pair.to
-    }
 
     prove every counter, first in later {
       if is_noted { is_no_tighter(world, end, narrow, counter, first) }
