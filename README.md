@@ -2,7 +2,8 @@
 
 Recording workstations count samples at slightly different speeds, so long takes slide apart.
 `lineup` simulates a studio whose machines exchange counter readings, and prints the range of
-samples at which each marker could be on every machine, beside the true sample.
+samples at which each marker could be on every machine, beside the true sample. With `--log`, it
+works out those ranges for a real session, from the readings that its workstations logged.
 
 ## Running it
 Build it with `stet build`, which writes tmp/main. Then:
@@ -50,6 +51,65 @@ A marker near a restart gets a row for each run that it could be in, with the no
 recording". A `?` means that the node found no range with both a first and a last sample. That takes
 a route whose links have each carried messages both ways. The nodes never see the true columns.
 
+## Lining up a real session
+
+    tmp/main --log examples/night.log
+    tmp/main --log desk.log booth.log truck.log --without truck
+
+`--log` reads the named files, or else standard input, as one log. Its lines come in any order, and
+saying something twice counts once. Names, rates and comments are as in a scenario.
+
+    machine NAME [--rate 48000]
+    message FROM RUN SAMPLE TO RUN SAMPLE
+    stop MACHINE RUN SAMPLE
+    marker NAME MACHINE RUN SAMPLE
+
+A message gives the sender's counter as it left, and the receiver's as it arrived. A stop gives the
+counter as that run ended. Samples go from 0 to 2^48. A machine's runs go from 1 to the highest
+that's named, and each but the last needs a stop. This is examples/night.log:
+
+    machine desk
+    machine booth
+
+    # Two round trips, 90 seconds apart
+    message desk 1 480000 booth 1 384034
+    message booth 1 384034 desk 1 480020
+    message desk 1 4800000 booth 1 4704250
+    message booth 1 4704250 desk 1 4800020
+
+    stop booth 1 5000000
+    marker chorus desk 1 2400000
+
+Its report reads like a simulation's, without the true columns.
+
+    Clocks
+    from   run  to    run  drift (ppm)         offset (samples)
+    booth    1  desk    1  -55.090 to -44.905  95982 to 96009
+
+    Marker chorus, placed on desk in run 1 at sample 2400000
+    machine  run    first     last  width
+    booth      1  2304108  2304132     25
+    desk       1  2400000  2400000      1
+
+**A clock can wander too little to be caught, and still spoil a range.** Every range assumes steady
+speeds, and a report with no contradiction doesn't show that they were. Above, the booth could have
+run fast and then slow between the two round trips, and the chorus could be outside its range.
+
+When a log can't be true of steady clocks in one of these ways, the whole report is printed, and the
+exit code is 4.
+- No steady speeds fit a pair of runs. Its drift and offset read "contradicted", and standard error
+  gives the file and line of at most three messages that can't all be true.
+- A marker reaches either of those runs, or its routes disagree, or it's surely both before one
+  run's stop and in or after a later run. Every machine but its own then reads "exchanges
+  contradict", and standard error says why.
+
+`--without NAME`, which may be repeated, ignores the messages to and from that machine, so that one
+bad clock needn't silence the rest. A mistake in a log exits with 1, and names its file and line.
+
+A million messages with 1,000 markers took 1 to 2 s and 240 MB, on 2 to 200 machines. The time grows
+with the markers times the linked pairs of runs: 16 machines that were all linked, and each
+restarted 20 times, took 5 s.
+
 ## How it works
 A message can't arrive before it's sent. So each one gives a point that the line relating two
 counters has to pass under or over, and nothing else is assumed about delays or nominal rates. A
@@ -57,7 +117,9 @@ node keeps the few points that matter (src/fit.stet), filed by the runs that the
 (src/atlas.stet), and passes new ones on to its neighbors (src/node.stet, src/logbook.stet). It
 carries a marker along every route, and keeps the overlap (src/chain.stet). src/simulation.stet is
 the network, and src/findings.stet and src/placement.stet match a node's ranges with each machine's
-recordings.
+recordings. A log is read by src/session.stet, and all of its messages go into one atlas, which
+src/survey.stet asks about each marker. src/lineage.stet catches a loop of links that disagrees, and
+src/blame.stet picks the lines to name.
 
 Every node learns about every link, so it suits a studio and not hundreds of machines. With some
 drift and 2 ms of jitter, eight hours with 1,000 markers took 7 s for a row of 64 machines, and 8 s
@@ -83,7 +145,8 @@ or that acknowledges more than it has logged.
   exchanges that it blames really do.
 - Its log leaves out nothing that it knows, even once it's trimmed, and a message has all of the log
   that its neighbor hasn't acknowledged.
-- Working out a marker's ranges always comes to an end.
+- Working out a marker's ranges always comes to an end. It only gives up on a loop of links if no
+  steady clocks could have made those exchanges.
 
 **Of a marker's rows,** before they're printed, for any scenario, seed and `--until`:
 - If a machine was recording, it has a row for that run, whose range has the true sample or is `?`.
@@ -96,6 +159,20 @@ or that acknowledges more than it has logged.
 
 Here the true sample is the simulated counter's, which is proved to count steadily from each start,
 at its rate and drift (src/truth.stet).
+
+**Of a log,** once it's been read, and before its rows are printed. If the clocks were steady (up to
+2^32 times apart), and its messages, stops and markers are true:
+- No pair of runs and no marker is contradicted.
+- If a machine was recording in one of the log's runs, a marker has a row for that run, whose range
+  has the true sample or is `?`. A row with no note is its only one, and it was recording.
+- More true messages among the same runs never widen a row, or bring back a run that was ruled out.
+
+And whether or not it's true:
+- A pair of runs allows exactly the lines that its messages allow, in any order and with any
+  repeats. So it's contradicted just when no steady speeds fit.
+- A marker has no placement at all if it reaches such a pair, if its routes have no sample in
+  common, or if it's surely in two runs of one machine.
+- The messages that are blamed for a contradicted pair are among its own, and can't all be true.
 
 ## What's only tested
 - That news reaches every node, despite lost, repeated and reordered messages, and that it stops
@@ -110,4 +187,8 @@ at its rate and drift (src/truth.stet).
 - Printing a marker's rows, which random studios also compare with the truth.
 - That a whole report made with `--until` is the same whatever was going to happen next. Only the
   list of a machine's recordings is proved to leave out the starts and stops that are still to come.
-- Reading scenarios, the command line and the exit codes.
+- That the order of a log's files and lines, and any repeats, never change its printed report.
+- Printing a log's report and its contradictions. Random logs compare the rows with the truth.
+- That at most three messages are blamed, and that their files and lines are the right ones.
+- That a loop that disagrees is found promptly, and a million messages are lined up in seconds.
+- Reading scenarios and logs, `--without`, the command line and the exit codes.

@@ -79,9 +79,7 @@ fn first_overlap(machines: [Workstation], spans: Spans) -> Conflict? {
 fn overlap_on(machine: Workstation, index: Size, spans: Spans) -> Overlap? {
   claim (result is not none) == is_in_two_runs(machine, index, spans)
 
-  found = recordings(machine, index, spans)
-
-  find_overlap(found)
+  find_overlap(recordings(machine, index, spans))
 }
 
 fn place_on(machine: Workstation, index: Size, origin: Reading, spans: Spans) -> Placement {
