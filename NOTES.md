@@ -1,10 +1,12 @@
 # Notes
 
 ## Open questions
-- **What if a loop of links disagrees over only part of a marker's range?** Each time around, it
-  trims a little from the range. If that soon stops, what's left is given, as it always was. If it
-  goes on, the marker is reported as contradicted, since steady clocks never do that and the end
-  may be billions of turns away. The alternative is to report every loop that trims a range at all.
+- **May a marker be in a crashed run, past that run's highest sample?** It may. The ticket says to go
+  by that sample in place of the stop, but the machine can have recorded for long after it last
+  logged anything. Cutting a range off there, or saying "not recording", would break rules 1, 5 and
+  6, and a later message could widen the range again, against rule 2. So the sample only shows that
+  a marker is before the run's end. Past it, the row keeps its whole range, with the note "if this
+  run was recording", until a later run has surely begun. A typed-in stop still cuts it off.
 
 ## Rules that must always hold
 1. While clock speeds stay constant, the sample that a workstation was really recording when a
@@ -16,9 +18,12 @@
    given a guess.
 6. If the clocks were steady and a log is true, every range contains the true sample, no
    contradiction is reported, and another true message never widens a range.
-7. The order of a log's files and lines, and any repeats, never change the report.
+7. The order of a log's files and lines, and any repeats, never change the report, even if the
+   session has crashes.
 8. When a marker meets a contradiction I'm told so, and never given a range or "not recording" for
    another machine.
+9. A log with no crash gives the report and exit code that it did before crashes were accepted, and
+   is no slower.
 
 ## Other rules
 - In a simulation, a marker's ranges come from what its own machine has heard by the end. News
@@ -49,10 +54,17 @@
 - In a log, a machine line with no rate says 48,000, so it clashes with one that gives another.
 - A machine that a log gives no runs has one, which is still recording. If its last run has a stop,
   it's taken never to have started again.
-- Only a log's first mistake is reported. A missing stop is blamed on the first line that names a
+- A run that has no stop, and isn't its machine's last, crashed. That alone leaves the exit code at
+  0, and standard error empty.
+- A crashed run got at least as far as its highest sample in any marker or message, sent or
+  received, or 0 if it has none. Messages that `--without` ignores don't count toward that.
+- Every run below a machine's highest must be named by a message, a stop or a marker. A message that
+  `--without` ignores still names its runs, and a machine line names none.
+- Only a log's first mistake is reported. A skipped run is blamed on the first line that names a
   later run, and a second rate or stop on the later line.
-- A marker is surely before a stop only if its whole range is below the stop's sample. That goes for
-  its own machine too, whose other runs can contradict it like any other's.
+- A marker is surely before a run's end only if its whole range is below the stop's sample, or a
+  crashed run's highest. That goes for its own machine too, whose other runs can contradict it like
+  any other's.
 - A mistake in a log is reported before an unknown name in `--without`, and lost output exits with 3
   even if there's a contradiction.
 
@@ -83,3 +95,7 @@ The owner has confirmed these answers.
   Passing it on less often would cure that, but distant ranges would lag behind.
 - **Must a node cope with faults that the simulation never makes?** It doesn't. It panics on an
   acknowledgment past the end of its log, since ignoring one could hide lost news.
+- **What if a loop of links disagrees over only part of a marker's range?** Each time around, it
+  trims a little from the range. If that soon stops, what's left is given, and the loop goes
+  unreported. If it goes on, the marker is reported as contradicted, since steady clocks never do
+  that and the end may be billions of turns away.
