@@ -6,7 +6,7 @@ import ./counters { Counter }
 import ./fit { Span }
 import ./machine { Machine, Time }
 import ./placement {
-  Candidate, Placement, Recording, admits, are_numbered, follow, is_no_wider, is_possible,
+  Candidate, Ending, Placement, Recording, admits, are_numbered, follow, is_no_wider, is_possible,
   may_be_off, place, place_exactly, placements_never_widen,
 }
 import ./simulation { Placed, Simulation }
@@ -83,9 +83,9 @@ spec fn are_known_by(found: [Recording], machine: Machine, now: Time) -> Bool {
     and every at, recording in found {
       run = machine.runs[at]
       if run.end is some(end) and end <= now {
-        recording.stopped_at is some(stop) and stop == sample_at(machine, run, end)
+        recording.ending is :stopped(stop) and stop == sample_at(machine, run, end)
       } else {
-        recording.stopped_at is none
+        recording.ending is :still_recording
       }
     }
 }
@@ -106,15 +106,15 @@ fn recordings(machine: Machine, index: Size, now: Time, spans: Spans) -> List<Re
     invariant found.size == at
 
     if run.start > now { break }
-    stopped_at: Int? = if run.end is some(end) and end <= now {
+    ending: Ending = if run.end is some(end) and end <= now {
       proof counts_from_start(machine, run, end)
-      machine.count(Time(end - run.start))
+      :stopped(machine.count(Time(end - run.start)))
     } else {
-      none
+      :still_recording
     }
 
     span = spans.get(Counter { machine: index, run: at + 1 })
-    found.push(Recording { run: at + 1, stopped_at, span })
+    found.push(Recording { run: at + 1, ending, span })
   }
 
   found

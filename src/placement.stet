@@ -7,11 +7,17 @@ import ./machine { Position }
 
 pub type Count = Sample where it >= 0
 
+// What's known of where a run ended.
+pub type Ending =
+  | still_recording
+  | stopped(Count)
+  | crashed(reached: Count)  // It got at least this far, and may have gone any way beyond.
+
 // One run of a machine, and what's known of the marker's position on its counter.
 pub data Recording {
   run: Size,
-  stopped_at: Count?,  // none while it's still recording
-  span: Span?,         // none if no chain of exchanges bounds it
+  ending: Ending,
+  span: Span?,  // none if no chain of exchanges bounds it
 }
 
 pub data Candidate { run: Size, span: Span? }
@@ -24,11 +30,13 @@ pub data Placement {
 fn Recording.had_surely_begun(self) -> Bool { @span is some(span) and span.first >= 0 }
 
 fn Recording.had_surely_not_stopped(self) -> Bool {
-  stopped_at = @stopped_at else return true
-  @span is some(span) and span.last < stopped_at
+  match @ending {
+    :still_recording => true
+    :stopped(reached) | :crashed(reached) => @span is some(span) and span.last < reached
+  }
 }
 
-// Two runs of one machine. The marker is surely before the earlier one's stop, and yet surely in or
+// Two runs of one machine. The marker is surely before the earlier one's end, and yet surely in or
 // after the later one.
 pub data Overlap { earlier: Size, later: Size }
 
@@ -45,10 +53,11 @@ pub fn find_overlap(recordings: [Recording]) -> Overlap? {
   Overlap { earlier: recordings[earlier].run, later: recordings[later].run }
 }
 
-// The part of the span that was recorded, if any of it was.
+// The part of the span that may have been recorded, if there is one.
 fn Recording.candidate(self) -> Candidate? {
   span = @span else return Candidate { run: @run, span: none }
-  recorded = try span.overlap(Span { first: 0, last: @stopped_at else max(span.last, 0) })
+  last = if @ending is :stopped(stop) { stop } else { max(span.last, 0) }
+  recorded = try span.overlap(Span { first: 0, last })
   Candidate { run: @run, span: recorded }
 }
 
@@ -59,7 +68,12 @@ pub spec fn admits(span: Span?, sample: Int) -> Bool {
 // Whether it fits the spans that all of these runs were over.
 spec fn may_have_stopped(recordings: [Recording]) -> Bool {
   every recording in recordings {
-    recording.stopped_at is some(stop) and if recording.span is some(span) { span.last >= stop }
+    match recording.ending {
+      :still_recording => false
+      :stopped(reached) | :crashed(reached) => if recording.span is some(span) {
+        span.last >= reached
+      }
+    }
   }
 }
 
@@ -73,7 +87,8 @@ spec fn may_not_have_begun(recordings: [Recording]) -> Bool {
 // Whether it fits the spans that the machine was at `sample` of this recording.
 pub spec fn is_possible(recordings: [Recording], at: Int, sample: Int) -> Bool {
   recording = recordings[at]
-  0 <= sample <= (recording.stopped_at else sample)
+  sample >= 0
+    and (if recording.ending is :stopped(stop) { sample <= stop })
     and admits(recording.span, sample)
     and may_have_stopped(recordings[..at])
     and may_not_have_begun(recordings[at + 1..])
@@ -181,19 +196,18 @@ pub spec fn Placement.is_within(self, earlier: Placement, runs: Int) -> Bool {
   }
 }
 
-// Whether `later` is what time can make of `earlier`: spans narrow, the last run may stop, and more
-// may begin.
+// Whether `later` is what time can make of `earlier`: spans narrow, a crashed run turns out to have
+// got further, the last run may end, and more may begin.
 pub spec fn follow(later: [Recording], earlier: [Recording]) -> Bool {
   are_numbered(earlier)
     and are_numbered(later)
     and earlier.size <= later.size
     and every at, before in earlier {
-      is_no_wider(later[at].span, before.span)
-        and if before.stopped_at is none {
-          at == earlier.size - 1
-        } else {
-          later[at].stopped_at == before.stopped_at
-        }
+      is_no_wider(later[at].span, before.span) and match before.ending {
+        :still_recording => at == earlier.size - 1
+        :stopped(_) => later[at].ending == before.ending
+        :crashed(reached) => later[at].ending is :crashed(further) and further >= reached
+      }
     }
 }
 

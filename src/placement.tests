@@ -3,8 +3,8 @@ fn between(first: Sample, last: Sample) -> Span { Span { first, last } }
 // The first run stopped at sample 1000, and the second is still going.
 fn in_two_runs(first: Span?, second: Span?) -> Placement {
   place([
-    Recording { run: 1, stopped_at: 1000, span: first },
-    Recording { run: 2, stopped_at: none, span: second },
+    Recording { run: 1, ending: :stopped(1000), span: first },
+    Recording { run: 2, ending: :still_recording, span: second },
   ])
 }
 
@@ -46,9 +46,9 @@ test "a run that nothing reaches can't be ruled out" {
 
 fn overlap_in(first: Span?, second: Span?, third: Span?) -> Overlap? {
   find_overlap([
-    Recording { run: 1, stopped_at: 1000, span: first },
-    Recording { run: 2, stopped_at: 1000, span: second },
-    Recording { run: 3, stopped_at: none, span: third },
+    Recording { run: 1, ending: :stopped(1000), span: first },
+    Recording { run: 2, ending: :stopped(1000), span: second },
+    Recording { run: 3, ending: :still_recording, span: third },
   ])
 }
 
@@ -60,4 +60,28 @@ test overlap_in {
   between(-9, -5), between(2000, 2005), none => Overlap { earlier: 1, later: 2 }
   none, between(0, 5), between(0, 5)         => Overlap { earlier: 2, later: 3 }
   none, none, between(0, 5)                  => none
+}
+
+// The first run crashed at or after sample 1000, and the second is still going.
+fn around_a_crash(first: Span?, second: Span?) -> List<Recording> {
+  [
+    Recording { run: 1, ending: :crashed(1000), span: first },
+    Recording { run: 2, ending: :still_recording, span: second },
+  ]
+}
+
+test "a marker is surely before a crash just if it's below what the run reached" {
+  expect place(around_a_crash(between(0, 999), none)) == surely(1, between(0, 999))
+  expect place(around_a_crash(between(0, 1000), none))
+    == perhaps([(1, between(0, 1000)), (2, none)])
+  expect find_overlap(around_a_crash(between(0, 999), between(0, 5)))
+    == Overlap { earlier: 1, later: 2 }
+  expect find_overlap(around_a_crash(between(0, 1000), between(0, 5))) is none
+}
+
+test "a crashed run may have gone on recording, until a later run has surely begun" {
+  span = each(between(990, 1010), between(5000, 5020))
+  expect place(around_a_crash(span, between(-30, -10))) == perhaps([(1, span)])
+  expect place(around_a_crash(span, between(-1, 5))) == perhaps([(1, span), (2, between(0, 5))])
+  expect place(around_a_crash(span, between(0, 5))) == surely(2, between(0, 5))
 }

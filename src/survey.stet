@@ -7,8 +7,8 @@ import ./counters { Counter, Instant, Reading, Trip, World }
 import ./fit { Sample, Span, is_at_least }
 import ./machine { Position }
 import ./placement {
-  Overlap, Placement, Recording, admits, are_numbered, certainty_has_a_run, find_overlap, follow,
-  is_possible, may_be_off, place, place_exactly, placements_never_widen,
+  Ending, Overlap, Placement, Recording, admits, are_numbered, certainty_has_a_run, find_overlap,
+  follow, is_possible, may_be_off, place, place_exactly, placements_never_widen,
 }
 import ./session { Workstation }
 
@@ -103,14 +103,18 @@ fn recordings(machine: Workstation, index: Size, spans: Spans) -> List<Recording
   claim result.size == machine.stops.size
   claim every at, recording in result {
     recording.run == at + 1
-      and recording.stopped_at == machine.stops[at]
+      and recording.ending == ending(machine, at)
       and recording.span == spans.get(Counter { machine: index, run: at + 1 })
   }
 
   List.filled_by(machine.stops.size, at => {
     span = spans.get(Counter { machine: index, run: at + 1 })
-    Recording { run: at + 1, stopped_at: machine.stops[at], span }
+    Recording { run: at + 1, ending: ending(machine, at), span }
   })
+}
+
+fn ending(machine: Workstation, at: Size) -> Ending {
+  if machine.stops[at] is some(stop) { :stopped(stop) } else { :still_recording }
 }
 
 // What really happened: how each counter moved, and when each run that's over ended.

@@ -28,9 +28,9 @@ proof fn truth_is_possible(
     admits(recording.span, sample)
       and (sample >= 0) == (run.start <= time)
       and if run.end is some(end) and end <= time {
-        recording.stopped_at is some(stop) and sample >= stop
+        recording.ending is :stopped(stop) and sample >= stop
       } else {
-        sample <= (recording.stopped_at else sample)
+        if recording.ending is :stopped(stop) { sample <= stop }
       }
   } by {
     spec run = machine.runs[at]

@@ -37,9 +37,7 @@ proof fn truth_is_placed(
   spec found = recordings(machine, index, spans)
   prove every at, recording in found {
     counter = Counter { machine: index, run: at + 1 }
-    if recording.span is some(span) {
-      past.is_told_by(span, counter, recording.stopped_at, instant)
-    }
+    if recording.span is some(span) { past.is_told_by(span, counter, machine.stops[at], instant) }
   }
 
   // A run only begins once those before it are over.
