@@ -15,7 +15,7 @@ pub fn Source.describe(self, files: [LogFile]) -> Text { "{files[@file].name} li
 pub data Workstation {
   name: Text,
   rate: Rate,
-  stops: List<Count?>,  // one for each run, which is none if it's still recording
+  stops: List<Count?>,  // one for each run, which is none if it crashed or is still recording
 }
 
 pub data Marker { reading: Reading, name: Text }

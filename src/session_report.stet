@@ -3,6 +3,7 @@ import unicode
 import ./atlas { Atlas, Pair, ordered_pair }
 import ./blame { blame }
 import ./counters { Counter }
+import ./crashes { find_crashes }
 import ./placement { place_exactly }
 import ./report { drift_and_offset, format_clocks, placement_rows }
 import ./session { LogFile, Marker, Session, Source, Workstation }
@@ -30,8 +31,9 @@ pub fn report_session(session: Session, files: [LogFile]) -> Report {
     contradictions.push("{describe_misfit(machines, pair)}, as these can't all be true: {lines}")
   }
 
+  crashes = find_crashes(machines, session.trips, session.markers)
   for marker in session.markers {
-    finding = survey(machines, atlas, marker.reading)
+    finding = survey(machines, crashes, atlas, marker.reading)
     tables.push(marker_table(machines, marker, finding))
     if finding is :contradicted(conflict) {
       why = describe_conflict(machines, conflict)
@@ -87,7 +89,8 @@ fn describe_conflict(machines: [Workstation], conflict: Conflict) -> Text {
       "a loop of links through {describe_run(machines, counter)} disagrees"
     :runs(machine, overlap) => {
       earlier = describe_run(machines, Counter { machine, run: overlap.earlier })
-      "it's before the stop of {earlier}, and yet in or after its run {overlap.later}"
+      end = if machines[machine].stops[overlap.earlier - 1] is none { "crash" } else { "stop" }
+      "it's before the {end} of {earlier}, and yet in or after its run {overlap.later}"
     }
   }
 }

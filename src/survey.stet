@@ -4,11 +4,12 @@ part proofs/survey
 import ./atlas { Atlas, more_trips_refine, true_trips_fit }
 import ./chain { Contradiction, Spans, are_true, are_within, chains_never_widen, locate }
 import ./counters { Counter, Instant, Reading, Trip, World }
+import ./crashes { Crashes }
 import ./fit { Sample, Span, is_at_least }
 import ./machine { Position }
 import ./placement {
-  Ending, Overlap, Placement, Recording, admits, are_numbered, certainty_has_a_run, find_overlap,
-  follow, is_possible, may_be_off, place, place_exactly, placements_never_widen,
+  Count, Ending, Overlap, Placement, Recording, admits, are_numbered, certainty_has_a_run,
+  find_overlap, follow, is_possible, may_be_off, place, place_exactly, placements_never_widen,
 }
 import ./session { Workstation }
 
@@ -18,11 +19,11 @@ pub type Finding =
   | placed(List<Placement>)  // one for each machine
   | contradicted(Conflict)
 
-pub fn survey(machines: [Workstation], atlas: Atlas, origin: Reading) -> Finding {
+pub fn survey(machines: [Workstation], crashes: Crashes, atlas: Atlas, origin: Reading) -> Finding {
   // A marker is placed just when its routes meet no contradiction, and no machine is in two runs.
   claim (result is :placed(_))
     == (locate(atlas, origin) returns spans
-      and every index, machine in machines { not is_in_two_runs(machine, index, spans) })
+      and every index, machine in machines { not is_in_two_runs(machine, index, crashes, spans) })
 
   // If all that it's given is true, it meets none, and is right about where each machine was.
   claim every past: Past {
@@ -36,53 +37,71 @@ pub fn survey(machines: [Workstation], atlas: Atlas, origin: Reading) -> Finding
   }
 
   spans = locate(atlas, origin) catch why { return :contradicted(:links(why)) }
-  if first_overlap(machines, spans) is some(conflict) { return :contradicted(conflict) }
-  :placed(List.filled_by(machines.size, index => place_on(machines[index], index, origin, spans)))
+  if first_overlap(machines, crashes, spans) is some(conflict) { return :contradicted(conflict) }
+  :placed(
+    List.filled_by(machines.size, index => place_on(machines[index], index, crashes, origin, spans))
+  )
 }
 
-// Whether the spans are surely both before one run's stop, and in or after a later run.
-spec fn is_in_two_runs(machine: Workstation, index: Size, spans: Spans) -> Bool {
+// Whether the spans are surely both before one run's end, and in or after a later run.
+spec fn is_in_two_runs(machine: Workstation, index: Size, crashes: Crashes, spans: Spans) -> Bool {
   any later in 0..machine.stops.size {
     any earlier in 0..later {
       spans.get(Counter { machine: index, run: later + 1 }) is some(span)
         and span.first >= 0
-        and if machine.stops[earlier] is some(stop) {
-          spans.get(Counter { machine: index, run: earlier + 1 }) is some(other)
-            and other.last < stop
-        }
+        and is_before_end(machine, Counter { machine: index, run: earlier + 1 }, crashes, spans)
     }
   }
 }
 
-fn first_overlap(machines: [Workstation], spans: Spans) -> Conflict? {
+spec fn is_before_end(
+  machine: Workstation,
+  counter: Counter,
+  crashes: Crashes,
+  spans: Spans,
+) -> Bool {
+  if (machine.stops[counter.run - 1] else crashes.get(counter)) is some(end) {
+    spans.get(counter) is some(span) and span.last < end
+  }
+}
+
+fn first_overlap(machines: [Workstation], crashes: Crashes, spans: Spans) -> Conflict? {
   claim (result is none)
-    == every index, machine in machines { not is_in_two_runs(machine, index, spans) }
+    == every index, machine in machines { not is_in_two_runs(machine, index, crashes, spans) }
   claim every past: Past {
     every instant: Instant {
       if past.has_all_stops(machines) and are_true(spans, past.world, instant) { result is none }
     }
   } by {
     if past.has_all_stops(machines) and are_true(spans, past.world, instant) {
-      prove every index, machine in machines { not is_in_two_runs(machine, index, spans) } by {
-        truth_is_placed(past, machine, index, spans, instant)
+      prove every index, machine in machines {
+        not is_in_two_runs(machine, index, crashes, spans)
+      } by {
+        truth_is_placed(past, machine, index, crashes, spans, instant)
       }
     }
   }
 
   for index, machine in machines {
-    if overlap_on(machine, index, spans) is some(overlap) { return :runs(index, overlap) }
+    if overlap_on(machine, index, crashes, spans) is some(overlap) { return :runs(index, overlap) }
   }
 
   none
 }
 
-fn overlap_on(machine: Workstation, index: Size, spans: Spans) -> Overlap? {
-  claim (result is not none) == is_in_two_runs(machine, index, spans)
+fn overlap_on(machine: Workstation, index: Size, crashes: Crashes, spans: Spans) -> Overlap? {
+  claim (result is not none) == is_in_two_runs(machine, index, crashes, spans)
 
-  find_overlap(recordings(machine, index, spans))
+  find_overlap(recordings(machine, index, crashes, spans))
 }
 
-fn place_on(machine: Workstation, index: Size, origin: Reading, spans: Spans) -> Placement {
+fn place_on(
+  machine: Workstation,
+  index: Size,
+  crashes: Crashes,
+  origin: Reading,
+  spans: Spans,
+) -> Placement {
   claim every past: Past {
     every instant: Instant {
       if index != origin.counter.machine
@@ -92,29 +111,40 @@ fn place_on(machine: Workstation, index: Size, origin: Reading, spans: Spans) ->
       }
     }
   } by {
-    truth_is_placed(past, machine, index, spans, instant)
+    truth_is_placed(past, machine, index, crashes, spans, instant)
   }
 
   if index == origin.counter.machine { return place_exactly(origin.counter.run, origin.sample) }
-  place(recordings(machine, index, spans))
+  place(recordings(machine, index, crashes, spans))
 }
 
-fn recordings(machine: Workstation, index: Size, spans: Spans) -> List<Recording> {
+fn recordings(
+  machine: Workstation,
+  index: Size,
+  crashes: Crashes,
+  spans: Spans,
+) -> List<Recording> {
   claim result.size == machine.stops.size
   claim every at, recording in result {
+    counter = Counter { machine: index, run: at + 1 }
     recording.run == at + 1
-      and recording.ending == ending(machine, at)
-      and recording.span == spans.get(Counter { machine: index, run: at + 1 })
+      and recording.ending == ending(machine.stops[at], crashes.get(counter))
+      and recording.span == spans.get(counter)
   }
 
   List.filled_by(machine.stops.size, at => {
-    span = spans.get(Counter { machine: index, run: at + 1 })
-    Recording { run: at + 1, ending: ending(machine, at), span }
+    counter = Counter { machine: index, run: at + 1 }
+    Recording {
+      run: at + 1,
+      ending: ending(machine.stops[at], crashes.get(counter)),
+      span: spans.get(counter),
+    }
   })
 }
 
-fn ending(machine: Workstation, at: Size) -> Ending {
-  if machine.stops[at] is some(stop) { :stopped(stop) } else { :still_recording }
+fn ending(stop: Count?, crash: Count?) -> Ending {
+  if stop is some(sample) { return :stopped(sample) }
+  if crash is some(reached) { :crashed(reached) } else { :still_recording }
 }
 
 // What really happened: how each counter moved, and when each run that's over ended.
@@ -199,7 +229,8 @@ pub proof fn true_logs_are_right(
 ) {
   require past.is_logged_by(machines, trips), past.world.shows(origin, instant)
 
-  claim if Atlas.of(trips) returns atlas and survey(machines, atlas, origin) returns finding {
+  claim if Atlas.of(trips) returns atlas
+      and survey(machines, Crashes(), atlas, origin) returns finding {
     finding is :placed(placements) and past.bears_all_out(placements, machines, origin, instant)
   }
 
@@ -220,8 +251,8 @@ pub proof fn more_messages_never_widen(
 
   claim if Atlas.of(fewer) returns earlier
       and Atlas.of(more) returns later
-      and survey(machines, earlier, origin) returns :placed(wide)
-      and survey(machines, later, origin) returns :placed(narrow) {
+      and survey(machines, Crashes(), earlier, origin) returns :placed(wide)
+      and survey(machines, Crashes(), later, origin) returns :placed(narrow) {
     narrow[index].is_within(wide[index], machines[index].stops.size)
   }
 

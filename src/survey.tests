@@ -21,7 +21,7 @@ fn studio(restart: Int) -> Atlas {
 }
 
 fn find(atlas: Atlas, counter: Counter, sample: Sample) -> Finding {
-  survey(machines, atlas, Reading { counter, sample })
+  survey(machines, Crashes(), atlas, Reading { counter, sample })
 }
 
 test "a marker is exact on its own machine, and in the right run of another" {
@@ -47,4 +47,22 @@ test "a marker that reaches contradicted exchanges isn't placed" {
   _ = atlas.learn(trip(desk, 24_000, booth, 23_000))
   expect find(atlas, booth_again, 5)
     == :contradicted(:links(:exchanges(Pair { from: desk, to: booth })))
+}
+
+// The booth's first run has no stop, but is known to have reached 30,000.
+fn find_with_crash(atlas: Atlas, sample: Sample) -> Finding {
+  crashed = [machines[0], Workstation { ..machines[1], stops: [none, none] }]
+  survey(crashed, Map.of_pairs([(booth, 30_000)]), atlas, Reading { counter: desk, sample })
+}
+
+test "a crash is like a stop for a marker that's surely before it, or in a later run" {
+  atlas = studio(each(20_000, 35_000))
+  sample = each(19_000, 25_000, 40_000)
+  expect find_with_crash(atlas, sample) == find(atlas, desk, sample)
+}
+
+test "a marker between a crashed run's highest sample and the next run may be in the first" {
+  candidate = Candidate { run: 1, span: Span { first: 31_989, last: 32_011 } }
+  expect find_with_crash(studio(35_000), 32_000)
+    == :placed([place_exactly(1, 32_000), Placement { candidates: [candidate], is_certain: false }])
 }

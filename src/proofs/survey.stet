@@ -27,14 +27,20 @@ proof fn truth_is_placed(
   past: Past,
   machine: Workstation,
   index: Size,
+  crashes: Crashes,
   spans: Spans,
   instant: Instant,
 ) {
   require past.has_stops(machine, index), are_true(spans, past.world, instant)
-  claim not is_in_two_runs(machine, index, spans)
-  claim past.bears_out(place(recordings(machine, index, spans)), machine.stops.size, index, instant)
+  claim not is_in_two_runs(machine, index, crashes, spans)
+  claim past.bears_out(
+    place(recordings(machine, index, crashes, spans)),
+    machine.stops.size,
+    index,
+    instant,
+  )
 
-  spec found = recordings(machine, index, spans)
+  spec found = recordings(machine, index, crashes, spans)
   prove every at, recording in found {
     counter = Counter { machine: index, run: at + 1 }
     if recording.span is some(span) { past.is_told_by(span, counter, machine.stops[at], instant) }
@@ -80,8 +86,11 @@ proof fn narrower_spans_narrow_rows(
   after: Spans,
 ) {
   require past.has_stops(machine, index), are_within(after, before)
-  claim place_on(machine, index, origin, after)
-    .is_within(place_on(machine, index, origin, before), machine.stops.size)
+  claim place_on(machine, index, Crashes(), origin, after)
+    .is_within(place_on(machine, index, Crashes(), origin, before), machine.stops.size)
 
-  placements_never_widen(recordings(machine, index, before), recordings(machine, index, after))
+  placements_never_widen(
+    recordings(machine, index, Crashes(), before),
+    recordings(machine, index, Crashes(), after),
+  )
 }
