@@ -276,10 +276,11 @@ const night_log = """
 
 test "a mistake in a log exits with 1, and one in the command with 2" with scenarios {
   with_tool(() => {
-    write_file("night.log", night_log)
-    mistake = "line 4: booth has a run 2, but its run 1 has no stop"
+    skipping_log = night_log.replace("booth 2", "booth 3")
+    write_file("night.log", skipping_log)
+    mistake = "line 4: booth has a run 3, but no line names its run 2"
     expect run_command("--log night.log") == failure(1, "night.log {mistake}")
-    expect run_command(each("--log", "--log -"), input: night_log)
+    expect run_command(each("--log", "--log -"), input: skipping_log)
       == failure(1, "standard input {mistake}")
     expect run_command("--log night.log x") == failure(2, "\"x\": no such file or folder")
     for arguments in ["--log --until 5s", "--log --seed 1", "session.txt session.txt"] {
@@ -478,5 +479,257 @@ test "a loop that disagrees by a few samples is reported, however wide the range
       stderr: "lineup: marker slate, placed on van in run 1 at sample 5000000000: "
         + "a loop of links through run 1 of booth disagrees\n",
     }
+  })
+}
+
+const night_report = """
+  Clocks
+  from   run  to    run  drift (ppm)  offset (samples)
+  booth    1  desk    1  ?            ?
+  booth    2  desk    1  ?            ?
+
+  Marker late, placed on desk in run 1 at sample 2000000
+  machine  run    first     last  width
+  booth      1        ?        ?      ?  no exchanges bound it
+  booth      2        ?        ?      ?  no exchanges bound it
+  desk       1  2000000  2000000      1
+  """
+
+test "a missing stop is a crash, and not a mistake" with scenarios {
+  with_tool(() => {
+    write_file("night.log", night_log)
+    expect run_command("--log night.log") == CommandResult { stdout: "{night_report}\n" }
+  })
+}
+
+const crash_desk_log = """
+  machine desk
+  machine booth
+  message booth 1 100010 desk 1 100020
+  message booth 1 900010 desk 1 900020
+  message booth 2 20010 desk 1 1500020
+  message booth 2 1520010 desk 1 3000020
+  marker verse desk 1 500000
+  marker chorus desk 1 2000000
+  """
+
+const crash_booth_log = """
+  machine booth
+  message desk 1 100000 booth 1 100010
+  message desk 1 900000 booth 1 900010
+  # The power failed here
+  message desk 1 1500000 booth 2 20010
+  message desk 1 3000000 booth 2 1520010
+  """
+
+const crash_report = """
+  Clocks
+  from   run  to    run  drift (ppm)         offset (samples)
+  booth    1  desk    1  -27.500 to +27.501  -14 to 14
+  booth    2  desk    1  -14.667 to +14.667  1479988 to 1480012
+
+  Marker verse, placed on desk in run 1 at sample 500000
+  machine  run   first    last  width
+  booth      1  499989  500011     23
+  desk       1  500000  500000      1
+
+  Marker chorus, placed on desk in run 1 at sample 2000000
+  machine  run    first     last  width
+  booth      2   519989   520011     23
+  desk       1  2000000  2000000      1
+  """
+
+test "markers are placed before and after a crash" with scenarios {
+  with_tool(() => {
+    write_file("desk.log", crash_desk_log)
+    write_file("booth.log", crash_booth_log)
+    expect run_command(each("--log desk.log booth.log", "--log booth.log desk.log booth.log"))
+      == CommandResult { stdout: "{crash_report}\n" }
+  })
+}
+
+const cough_log = """
+  machine desk
+  machine booth
+  marker cough booth 1 990000
+  message desk 1 1500000 booth 2 20010
+  message booth 2 20010 desk 1 1500020
+  message desk 1 3000000 booth 2 1520010
+  message booth 2 1520010 desk 1 3000020
+  message desk 1 100000 booth 1 100010
+  message booth 1 100010 desk 1 100020
+  message desk 1 900000 booth 1 900010
+  message booth 1 900010 desk 1 900020
+  marker bridge desk 1 950000
+  """
+
+const cough_report = """
+  Clocks
+  from   run  to    run  drift (ppm)         offset (samples)
+  booth    1  desk    1  -27.500 to +27.501  -14 to 14
+  booth    2  desk    1  -14.667 to +14.667  1479988 to 1480012
+
+  Marker cough, placed on booth in run 1 at sample 990000
+  machine  run   first    last  width
+  booth      1  990000  990000      1
+  desk       1  989986  990014     29
+
+  Marker bridge, placed on desk in run 1 at sample 950000
+  machine  run   first    last  width
+  booth      1  949987  950013     27
+  desk       1  950000  950000      1
+  """
+
+test "a marker shows how far a crashed run got" with scenarios {
+  with_tool(() => {
+    expect run_command("--log", input: cough_log) == CommandResult { stdout: "{cough_report}\n" }
+  })
+}
+
+const mixed_log = """
+  machine desk
+  machine booth
+  message desk 1 100000 booth 1 100010
+  message booth 1 100010 desk 1 100020
+  message desk 1 900000 booth 1 900010
+  message booth 1 900010 desk 1 900020
+  stop booth 1 1000000
+  message desk 1 1500000 booth 2 20010
+  message booth 2 20010 desk 1 1500020
+  message desk 1 3000000 booth 2 1520010
+  message booth 2 1520010 desk 1 3000020
+  message booth 2 1720000 desk 1 3200010
+  message desk 1 4000000 booth 3 10010
+  message booth 3 10010 desk 1 4000020
+  message desk 1 5000000 booth 3 1010010
+  message booth 3 1010010 desk 1 5000020
+  marker gap desk 1 1200000
+  marker solo desk 1 3100000
+  marker outro desk 1 4500000
+  """
+
+const mixed_report = """
+  Clocks
+  from   run  to    run  drift (ppm)         offset (samples)
+  booth    1  desk    1  -27.500 to +27.501  -14 to 14
+  booth    2  desk    1  -14.667 to +12.942  1479988 to 1480012
+  booth    3  desk    1  -22.000 to +22.001  3989988 to 3990012
+
+  Marker gap, placed on desk in run 1 at sample 1200000
+  machine  run    first     last  width
+  booth      -        -        -      -  not recording
+  desk       1  1200000  1200000      1
+
+  Marker solo, placed on desk in run 1 at sample 3100000
+  machine  run    first     last  width
+  booth      2  1619989  1620013     25
+  desk       1  3100000  3100000      1
+
+  Marker outro, placed on desk in run 1 at sample 4500000
+  machine  run    first     last  width
+  booth      3   509989   510011     23
+  desk       1  4500000  4500000      1
+  """
+
+test "a machine may stop once and crash once" with scenarios {
+  with_tool(() => {
+    expect run_command("--log", input: mixed_log) == CommandResult { stdout: "{mixed_report}\n" }
+  })
+}
+
+test "a marker that's surely both before a crash and in a later run is contradicted"
+    with scenarios {
+  with_tool(() => {
+    log = overlap_log.replace("stop booth 1 1000000\n", "")
+    expect run_command("--log", input: log) == CommandResult {
+      exit_code: 4,
+      stdout: "{overlap_report}\n",
+      stderr: "lineup: marker overlap, placed on desk in run 1 at sample 850000: "
+        + "it's before the crash of run 1 of booth, and yet in or after its run 2\n",
+    }
+  })
+}
+
+const power_cut_log = """
+  machine desk
+  machine booth
+  message desk 1 100000 booth 1 100010
+  message booth 1 100010 desk 1 100020
+  message desk 1 900000 booth 1 900010
+  message booth 1 900010 desk 1 900020
+  message desk 1 1500000 booth 2 20010
+  message booth 2 20010 desk 1 1500020
+  message desk 1 3000000 booth 2 1520010
+  message booth 2 1520010 desk 1 3000020
+  """
+
+const chorus_report = """
+  Clocks
+  from   run  to    run  drift (ppm)         offset (samples)
+  booth    1  desk    1  -27.500 to +27.501  -14 to 14
+  booth    2  desk    1  -14.667 to +14.667  1479988 to 1480012
+
+  Marker chorus, placed on desk in run 1 at sample 2000000
+  machine  run    first     last  width
+  booth      2   519989   520011     23
+  desk       1  2000000  2000000      1
+  truck      1        ?        ?      ?  no exchanges bound it
+  """
+
+test "a message that --without ignores doesn't show how far a crashed run got" with scenarios {
+  with_tool(() => {
+    write_file("studio.log", "{power_cut_log}\nmarker chorus desk 1 2000000")
+    write_file("truck.log", "machine truck\nmessage booth 1 9000000 truck 1 900020")
+    expect run_command("--log studio.log truck.log --without truck")
+      == CommandResult { stdout: "{chorus_report}\n" }
+    expect run_command("--log studio.log truck.log").exit_code == 4
+  })
+}
+
+test "a message that --without ignores still names a crashed run" with scenarios {
+  with_tool(() => {
+    log = ignored_log.replace("stop a 1 50", "message a 1 50 b 1 0")
+    expect run_command("--log --without a --without c", input: log)
+      == CommandResult { stdout: "{ignored_report}\n" }
+  })
+}
+
+const tail_rows = """
+  Marker tail, placed on desk in run 1 at sample 1200000
+  machine  run    first     last  width
+  booth      1  1199980  1200020     41  if this run was recording
+  desk       1  1200000  1200000      1
+  """
+
+test "a marker past a crashed run's highest sample keeps its whole range" with scenarios {
+  with_tool(() => {
+    result = run_command("--log", input: "{power_cut_log}\nmarker tail desk 1 1200000")
+    expect result.exit_code == 0 and result.stderr == ""
+    expect result.stdout.split_text("\n\n").last() == "{tail_rows}\n"
+  })
+}
+
+const first_run_log = """
+  machine desk
+  machine booth
+  message desk 1 100000 booth 1 100010
+  message booth 1 100010 desk 1 100020
+  message desk 1 900000 booth 1 900010
+  message booth 1 900010 desk 1 900020
+  """
+
+test "a skipped run is a mistake, however high the next one is" with scenarios {
+  with_tool(() => {
+    (lines, run) = each(
+      (
+        "message desk 1 1500000 booth 3 20010\nmessage booth 3 20010 desk 1 1500020\n"
+          + "marker late desk 1 2000000",
+        3,
+      ),
+      (Text("marker late booth 99999999999999 5"), 99_999_999_999_999),
+    )
+    write_file("night.log", "{first_run_log}\n{lines}")
+    expect run_command("--log night.log")
+      == failure(1, "night.log line 7: booth has a run {run}, but no line names its run 2")
   })
 }

@@ -56,7 +56,7 @@ data Line { source: Source, statement: Statement }
 
 pub fn read_session(files: [LogFile]) -> Session {
   lines = read_lines(files)
-  roster = Roster.of(lines)
+  var roster = Roster.of(lines)
   var sources = Map<Trip, Source>(), markers = List<Marker>()
   for Line { source, statement } in lines {
     match statement {
@@ -116,14 +116,25 @@ fn plain_message(words: [Str]) -> Statement? {
   )
 }
 
-// The machines and their stops, which every other line is checked against.
-type Roster { numbers: Map<Text, Size> = Map(), entries: List<Entry> = [] }
+// The machines, their runs and their stops, which every line is checked against.
+type Roster {
+  lines: [Line],
+  numbers: Map<Text, Size> = Map(),
+  entries: List<Entry> = [],
+  has_all_runs: Bool = false,  // Until it's true, only the runs that have stops are known.
+}
 
 data Entry {
   name: Text,
   rate: Rate,
   stops: Map<Size, Count> = Map(),  // by run
-  open_run: Size = 1,               // the first run that has no stop
+  runs: Set<Size> = Set(),          // those that a line is known to name
+  first_unnamed: Size = 1,          // the first that isn't among them
+}
+
+fn Entry.add_run(edit self, run: Run) {
+  @runs.add(run)
+  while @runs.has(@first_unnamed) { @first_unnamed += 1 }
 }
 
 fn Roster.of(lines: [Line]) -> Roster {
@@ -134,7 +145,7 @@ fn Roster.of(lines: [Line]) -> Roster {
     if rate != options.rate { refuse(line.source, "{name} already has a rate of {rate}") }
   }
 
-  var roster = Roster {}
+  var roster = Roster { lines }
   for name in rates.keys().sorted() {
     roster.numbers[name] = roster.entries.size
     roster.entries.push(Entry { name, rate: rates[name] })
@@ -148,21 +159,44 @@ fn Roster.of(lines: [Line]) -> Roster {
       refuse(line.source, "run {run} of {name} already has a stop, at {stop}")
     }
 
-    while entry.stops.has(entry.open_run) { entry.open_run += 1 }
+    entry.add_run(run)
   }
 
   roster
+}
+
+// This takes another pass over the lines, which a log with all of its stops never needs.
+fn Roster.add_all_runs(edit self) {
+  lines = @lines
+  for line in lines {
+    match line.statement {
+      :machine(_, _) | :stop(_, _, _) => {}
+      :message(from, from_run, _, to, to_run, _) => {
+        @add_run(from, from_run)
+        @add_run(to, to_run)
+      }
+      :marker(_, machine, run, _) => @add_run(machine, run)
+    }
+  }
+
+  @has_all_runs = true
+}
+
+// A machine that wasn't declared is refused later, when its line's turn comes.
+fn Roster.add_run(edit self, name: Str, run: Run) {
+  if @numbers.get(name) is some(machine) { @entries[machine].add_run(run) }
 }
 
 fn Roster.number(self, name: Str, source: Source) -> Size {
   @numbers.get(name) else refuse(source, "there's no machine {name}")
 }
 
-fn Roster.reading(self, name: Str, run: Run, sample: Sample, source: Source) -> Reading {
+fn Roster.reading(edit self, name: Str, run: Run, sample: Sample, source: Source) -> Reading {
   machine = @number(name, source)
+  if run > @entries[machine].first_unnamed and not @has_all_runs { @add_all_runs() }
   entry = @entries[machine]
-  if run > entry.open_run {
-    refuse(source, "{name} has a run {run}, but its run {entry.open_run} has no stop")
+  if run > entry.first_unnamed {
+    refuse(source, "{name} has a run {run}, but no line names its run {entry.first_unnamed}")
   }
 
   if entry.stops.get(run) is some(stop) and sample > stop {
@@ -174,7 +208,7 @@ fn Roster.reading(self, name: Str, run: Run, sample: Sample, source: Source) -> 
 
 // The run after a machine's last stop only exists if it's the first, or something was read in it.
 fn Roster.workstations(self, trips: [Trip], markers: [Marker]) -> List<Workstation> {
-  var last_runs = @entries.map(entry => max(entry.stops.size, 1))
+  var last_runs = @entries.map(entry => entry.stops.keys().max() else 1)
   for trip in trips {
     include_run(edit last_runs, trip.sent.counter)
     include_run(edit last_runs, trip.received.counter)
@@ -188,7 +222,7 @@ fn Roster.workstations(self, trips: [Trip], markers: [Marker]) -> List<Workstati
   })
 }
 
-fn include_run(edit last_runs: [Int], counter: Counter) {
+fn include_run(edit last_runs: [Size], counter: Counter) {
   last_runs[counter.machine] = max(last_runs[counter.machine], counter.run)
 }
 

@@ -51,12 +51,15 @@ fn stops_after(lines: Str) -> List<Count?> {
 }
 
 test stops_after {
-  ""                                => [none]
-  "stop a 1 5"                      => [5]
-  "stop a 2 0\nstop a 1 5"          => [5, 0]
-  "stop a 1 5\nmarker m a 2 9"      => [5, none]
-  "stop a 1 5\nmessage a 2 9 b 1 9" => [5, none]
-  "stop a 1 5\nmessage b 1 9 a 2 9" => [5, none]
+  ""                                    => [none]
+  "stop a 1 5"                          => [5]
+  "stop a 2 0\nstop a 1 5"              => [5, 0]
+  "stop a 1 5\nmarker m a 2 9"          => [5, none]
+  "stop a 1 5\nmessage a 2 9 b 1 9"     => [5, none]
+  "stop a 1 5\nmessage b 1 9 a 2 9"     => [5, none]
+  "stop a 2 5\nmarker m a 1 9"          => [none, 5]
+  "marker m a 2 9\nmessage a 1 9 b 1 9" => [none, none]
+  "marker m a 3 9\nstop a 2 5\nmessage b 1 9 a 1 9" => [none, 5, none]
 }
 
 fn mistake_in(bytes: [u8]) -> Text {
@@ -77,18 +80,28 @@ test mistake_in {
   "message booth 1 5 booth 2 5"     => "b line 1: booth can't send a message to itself"
   "message desk 1 5 booth 1 100"    => "none"
   "message desk 1 5 booth 1 101"    => "b line 1: sample 101 is past the stop of run 1 of booth, at 100"
-  "message booth 3 5 desk 1 5"      => "b line 1: booth has a run 3, but its run 2 has no stop"
+  "message booth 3 5 desk 1 5"      => "none"
+  "message booth 4 5 desk 1 5"      => "b line 1: booth has a run 4, but no line names its run 3"
+  "message desk 1 5 Van 2 5"        => "b line 1: Van has a run 2, but no line names its run 1"
   "stop attic 1 5"                  => "b line 1: there's no machine attic"
   "stop booth 1 99"                 => "b line 1: run 1 of booth already has a stop, at 100"
-  "stop desk 2 5"                   => "b line 1: desk has a run 2, but its run 1 has no stop"
+  "stop desk 2 5"                   => "none"
+  "stop desk 3 5"                   => "b line 1: desk has a run 3, but no line names its run 2"
   "stop desk 1 69"                  => "a line 1: sample 70 is past the stop of run 1 of desk, at 69"
   "marker m attic 1 5"              => "b line 1: there's no machine attic"
   "marker m desk 0 5"               => "b line 1: RUN must be at least 1, and not too large"
-  "marker m desk 9000000000000 5"   => "b line 1: desk has a run 9000000000000, but its run 1 has no stop"
+  "marker m desk 9000000000000 5"   => "b line 1: desk has a run 9000000000000, but no line names its run 2"
   "marker m desk 1 -1"              => "b line 1: SAMPLE must be 0 to 281474976710656"
   "marker m desk 1 281474976710656" => "none"
   "marker m desk 1 281474976710657" => "b line 1: SAMPLE must be 0 to 281474976710656"
   "marker m desk 1 5 6"             => "b line 1: too many arguments for NAME MACHINE RUN SAMPLE: expected 4"
+}
+
+test "a skipped run is blamed on the first line that names a later one, in its turn" {
+  expect mistake_in("stop desk 2 5\nmarker m desk 5 0\nstop desk 4 5\nmarker m attic 1 5")
+    == "b line 2: desk has a run 5, but no line names its run 3"
+  expect mistake_in("stop desk 2 5\nmarker m attic 1 5\nmarker m desk 5 0")
+    == "b line 2: there's no machine attic"
 }
 
 expect mistake_in([10, 255]) == "b line 2: this isn't UTF-8 text"
