@@ -77,7 +77,7 @@ pub fn read_session(files: [LogFile]) -> Session {
   markers.sort_by(marker => (order(marker.reading), marker.name[..]))
   markers.dedup()
   trips = sources.keys().sorted_by(trip => (order(trip.sent), order(trip.received)))
-  Session { machines: roster.workstations(trips, markers), trips, markers, sources }
+  Session { machines: roster.workstations(), trips, markers, sources }
 }
 
 fn order(reading: Reading) -> (Int, Int, Int) {
@@ -130,6 +130,7 @@ data Entry {
   stops: Map<Size, Count> = Map(),  // by run
   runs: Set<Size> = Set(),          // those that a line is known to name
   first_unnamed: Size = 1,          // the first that isn't among them
+  last_run: Size = 1,               // the highest that's been read so far
 }
 
 fn Entry.add_run(edit self, run: Run) {
@@ -191,10 +192,17 @@ fn Roster.number(self, name: Str, source: Source) -> Size {
   @numbers.get(name) else refuse(source, "there's no machine {name}")
 }
 
-fn Roster.reading(edit self, name: Str, run: Run, sample: Sample, source: Source) -> Reading {
+// This is inline because it's called twice for each message.
+inline fn Roster.reading(
+  edit self,
+  name: Str,
+  run: Run,
+  sample: Sample,
+  source: Source,
+) -> Reading {
   machine = @number(name, source)
   if run > @entries[machine].first_unnamed and not @has_all_runs { @add_all_runs() }
-  entry = @entries[machine]
+  edit entry = @entries[machine]
   if run > entry.first_unnamed {
     refuse(source, "{name} has a run {run}, but no line names its run {entry.first_unnamed}")
   }
@@ -203,27 +211,15 @@ fn Roster.reading(edit self, name: Str, run: Run, sample: Sample, source: Source
     refuse(source, "sample {sample} is past the stop of run {run} of {name}, at {stop}")
   }
 
+  entry.last_run = max(entry.last_run, run)
   Reading { counter: Counter { machine, run }, sample }
 }
 
-// The run after a machine's last stop only exists if it's the first, or something was read in it.
-fn Roster.workstations(self, trips: [Trip], markers: [Marker]) -> List<Workstation> {
-  var last_runs = @entries.map(entry => entry.stops.keys().max() else 1)
-  for trip in trips {
-    include_run(edit last_runs, trip.sent.counter)
-    include_run(edit last_runs, trip.received.counter)
-  }
-
-  for marker in markers { include_run(edit last_runs, marker.reading.counter) }
-
-  List.filled_by(@entries.size, machine => {
-    Entry { name, rate, stops, .. } = @entries[machine]
-    Workstation { name, rate, stops: List.filled_by(last_runs[machine], at => stops.get(at + 1)) }
+fn Roster.workstations(self) -> List<Workstation> {
+  @entries.map(entry => {
+    stops = List.filled_by(entry.last_run, at => entry.stops.get(at + 1))
+    Workstation { name: entry.name, rate: entry.rate, stops }
   })
-}
-
-fn include_run(edit last_runs: [Size], counter: Counter) {
-  last_runs[counter.machine] = max(last_runs[counter.machine], counter.run)
 }
 
 fn refuse(source: Source, message: Str) -> never { fail Mistake { source, message } }
