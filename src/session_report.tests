@@ -15,13 +15,18 @@ fn reading_at(machine: Machine, time: Time) -> Text? {
   "{machine.name} {position.run} {position.sample}"
 }
 
-// Each marker is named for its time. One on each machine's last run shows that the run exists.
-fn setup_lines(studio: Scenario) -> List<Text> {
+// Each marker is named for its time. One at the start of each run with no stop shows that the run
+// exists. A run that took no time can't have a marker, so it never crashes.
+fn setup_lines(studio: Scenario, edit rng: Rng) -> List<Text> {
+  crash_percent = each(0, 70)
   var lines = List<Text>(), marks = studio.markers.map(marker => (marker.machine, marker.time))
   for index, machine in studio.machines {
     lines.push("machine {machine.name} --rate {machine.rate}")
     for at, run in machine.runs {
       match run.end {
+        some(end) if end > run.start and rng.below(100) < crash_percent => {
+          marks.push((index, run.start))
+        }
         some(end) => lines.push("stop {machine.name} {at + 1} {machine.count(end - run.start)}")
         none => marks.push((index, run.start))
       }
@@ -71,7 +76,7 @@ fn includes(row: [Text], run: Int, first: Int, last: Int) -> Bool {
 test "a true log has no contradiction, and each of its rows is true" (seed: Int) {
   var rng = random.new(seed)
   studio = parse(random_scenario(edit rng))
-  report = report_of([(setup_lines(studio) + message_lines(studio, edit rng)).join("\n")])
+  report = report_of([(setup_lines(studio, edit rng) + message_lines(studio, edit rng)).join("\n")])
   expect report.contradictions.is_empty() and not report.text.contains("contradict")
   for marker in marker_tables(report) {
     for machine in studio.machines {
@@ -89,7 +94,7 @@ test "a true log has no contradiction, and each of its rows is true" (seed: Int)
 test "more true messages never widen a row" (seed: Int) {
   var rng = random.new(seed)
   studio = parse(random_scenario(edit rng))
-  fewer = (setup_lines(studio) + message_lines(studio, edit rng)).join("\n")
+  fewer = (setup_lines(studio, edit rng) + message_lines(studio, edit rng)).join("\n")
   before = marker_tables(report_of([fewer]))
   for at, marker in marker_tables(report_of([fewer, message_lines(studio, edit rng).join("\n")])) {
     for row in marker.rows {
@@ -106,7 +111,7 @@ test "more true messages never widen a row" (seed: Int) {
 fn doubtful_lines(edit rng: Rng) -> List<Text> {
   studio = parse(random_scenario(edit rng))
   slip = [0s, 50us, 5ms, 1s][rng.below(4)]
-  setup_lines(studio) + message_lines(studio, edit rng, slip)
+  setup_lines(studio, edit rng) + message_lines(studio, edit rng, slip)
 }
 
 test "the order of files and lines, and any repeats, never change the report" (seed: Int) {
@@ -134,4 +139,53 @@ test "each contradiction is told, and leaves a marker only its own machine's ran
       }
     }
   }
+}
+
+// The highest sample of each run that crashed, by machine and run, as a person would look it up.
+fn search_for_stops(lines: [Text]) -> Map<(Text, Int), Int> {
+  var highest = Map<(Text, Int), Int>(), stopped = Set<(Text, Int)>()
+  for line in lines {
+    words = line.words().list()
+    readings: List<Int> = match words[0] {
+      "message" => [1, 4]
+      "marker" => [2]
+      "stop" => [1]
+      else => []
+    }
+
+    for at in readings {
+      run = (Text(words[at]), whole(words[at + 1]))
+      highest[run] = max(highest.get(run) else 0, whole(words[at + 2]))
+      if words[0] == "stop" { stopped.add(run) }
+    }
+  }
+
+  runs = highest.keys()
+  highest.retain((run, _) => not stopped.has(run) and runs.has((run.0, run.1 + 1)))
+  highest
+}
+
+// What's left of a row once the samples past its run's stop are cut off.
+fn cut_off(take row: List<Text>, stops: Map<(Text, Int), Int>) -> List<Text>? {
+  if row.has("not") { return none }
+  last = row[3].to_int() else return row
+  stop = stops.get((row[0], whole(row[1]))) else return row
+  if last <= stop { return row }
+
+  expect row[5..].join(" ") == "if this run was recording"
+  if whole(row[2]) > stop { return none }
+  row[3] = "{stop}"
+  row[4] = "{stop - whole(row[2]) + 1}"
+  row
+}
+
+test "a crash is like a typed-in stop, except that it cuts no range off" (seed: Int) {
+  var rng = random.new(seed)
+  lines = doubtful_lines(edit rng)
+  stops = search_for_stops(lines)
+  found = report_of([lines.join("\n")])
+  typed = report_of(lines + stops.map((run, sample) => "stop {run.0} {run.1} {sample}"))
+  expect found.contradictions.size == typed.contradictions.size
+  expect marker_tables(found).map(marker => marker.rows.filter_map(row => cut_off(row, stops)))
+    == marker_tables(typed).map(marker => marker.rows.filter(row => not row.has("not")))
 }

@@ -43,6 +43,40 @@ sort -r day > by_sender
 line_up by_sender 0
 cmp in_order report
 
+# The same machines, with no drift, all lose power 19 times and start again at once. The last marker
+# of each run is after all of its messages, so it may or may not be in that run of the others.
+awk 'BEGIN {
+  run = 69100000
+  for (m = 0; m < 16; m++) print "machine m" m
+  for (i = 0; i < 1000000; i++) {
+    from = i % 16; to = (from + 1 + int(i / 16) % 15) % 16
+    left = i * 1382 % run; arrived = left + 10 + int(rand() * 100); r = int(i * 1382 / run) + 1
+    printf "message m%d %d %d m%d %d %d\n", from, r, left, to, r, arrived
+  }
+  for (i = 0; i < 1000; i++) {
+    printf "marker k m%d %d %d\n", i % 16, int(i / 50) + 1, (i % 50 + 1) * 1382000 - 500
+  }
+}' > crashes
+
+true_ranges() {
+  awk '
+    /^Marker/ { run = $8; sample = $11; next }
+    $2 == run && $3 != "?" && $3 <= sample && sample <= $4 { print $1, $2, $3, $4 }
+  ' report
+}
+
+line_up crashes 0
+expect_count err '' 0
+true_ranges > crashed
+expect_count crashed '^m' 16000
+
+# No range reaches a true stop, so logging those changes none of them.
+for m in $(seq 0 15); do
+  for r in $(seq 1 19); do echo "stop m$m $r 69100000"; done
+done | cat crashes - > stops
+line_up stops 0
+true_ranges | cmp crashed -
+
 # The delay falls and rises smoothly, from a least of $1, so that every message counts.
 curve() {
   awk -v least="$1" 'BEGIN {
