@@ -6,7 +6,34 @@ import ./session { Marker, Workstation }
 // The highest sample of each run that crashed. No other run is listed.
 pub type Crashes = Map<Counter, Count>
 
+// Whether the run has no stop, and isn't its machine's last.
+pub spec fn has_crashed(machines: [Workstation], counter: Counter) -> Bool {
+  machines.get(counter.machine) is some(machine)
+    and 1 <= counter.run < machine.stops.size
+    and machine.stops[counter.run - 1] is none
+}
+
+pub spec fn is_logged(reading: Reading, trips: [Trip], markers: [Marker]) -> Bool {
+  (any trip in trips { trip.sent == reading or trip.received == reading })
+    or any marker in markers { marker.reading == reading }
+}
+
+spec fn covers(crashes: Crashes, reading: Reading) -> Bool {
+  if crashes.get(reading.counter) is some(highest) { reading.sample <= highest }
+}
+
 pub fn find_crashes(machines: [Workstation], trips: [Trip], markers: [Marker]) -> Crashes {
+  claim every counter: Counter { result.has(counter) == has_crashed(machines, counter) }
+
+  // Each sample is 0 or was logged in that run, and none that was logged is higher.
+  claim every counter, sample in result {
+    sample == 0 or is_logged(Reading { counter, sample }, trips, markers)
+  }
+
+  claim every reading: Reading {
+    if is_logged(reading, trips, markers) { covers(result, reading) }
+  }
+
   var crashes = Crashes()
   for index, machine in machines {
     for run in 1..machine.stops.size {
@@ -15,12 +42,25 @@ pub fn find_crashes(machines: [Workstation], trips: [Trip], markers: [Marker]) -
   }
 
   if crashes.is_empty() { return crashes }
-  for trip in trips {
+  for at, trip in trips {
+    invariant every done in trips[..at] {
+      covers(crashes, done.sent) and covers(crashes, done.received)
+    }
+
     include(edit crashes, trip.sent)
     include(edit crashes, trip.received)
   }
 
-  for marker in markers { include(edit crashes, marker.reading) }
+  for at, marker in markers {
+    invariant every trip in trips {
+      covers(crashes, trip.sent) and covers(crashes, trip.received)
+    }
+
+    invariant every done in markers[..at] { covers(crashes, done.reading) }
+
+    include(edit crashes, marker.reading)
+  }
+
   crashes
 }
 

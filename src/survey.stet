@@ -4,14 +4,14 @@ part proofs/survey
 import ./atlas { Atlas, more_trips_refine, true_trips_fit }
 import ./chain { Contradiction, Spans, are_true, are_within, chains_never_widen, locate }
 import ./counters { Counter, Instant, Reading, Trip, World }
-import ./crashes { Crashes }
+import ./crashes { Crashes, find_crashes, has_crashed, is_logged }
 import ./fit { Sample, Span, is_at_least }
 import ./machine { Position }
 import ./placement {
   Count, Ending, Overlap, Placement, Recording, admits, are_numbered, certainty_has_a_run,
   find_overlap, follow, is_possible, may_be_off, place, place_exactly, placements_never_widen,
 }
-import ./session { Workstation }
+import ./session { Marker, Workstation }
 
 pub type Conflict = links(Contradiction) | runs(machine: Size, Overlap)
 
@@ -28,7 +28,7 @@ pub fn survey(machines: [Workstation], crashes: Crashes, atlas: Atlas, origin: R
   // If all that it's given is true, it meets none, and is right about where each machine was.
   claim every past: Past {
     every instant: Instant {
-      if past.has_all_stops(machines)
+      if past.has_all_ends(machines, crashes)
           and atlas.is_true_of(past.world)
           and past.world.shows(origin, instant) {
         result is :placed(placements) and past.bears_all_out(placements, machines, origin, instant)
@@ -70,10 +70,12 @@ fn first_overlap(machines: [Workstation], crashes: Crashes, spans: Spans) -> Con
     == every index, machine in machines { not is_in_two_runs(machine, index, crashes, spans) }
   claim every past: Past {
     every instant: Instant {
-      if past.has_all_stops(machines) and are_true(spans, past.world, instant) { result is none }
+      if past.has_all_ends(machines, crashes) and are_true(spans, past.world, instant) {
+        result is none
+      }
     }
   } by {
-    if past.has_all_stops(machines) and are_true(spans, past.world, instant) {
+    if past.has_all_ends(machines, crashes) and are_true(spans, past.world, instant) {
       prove every index, machine in machines {
         not is_in_two_runs(machine, index, crashes, spans)
       } by {
@@ -105,7 +107,7 @@ fn place_on(
   claim every past: Past {
     every instant: Instant {
       if index != origin.counter.machine
-          and past.has_stops(machine, index)
+          and past.has_ends(machine, index, crashes)
           and are_true(spans, past.world, instant) {
         past.bears_out(result, machine.stops.size, index, instant)
       }
@@ -150,17 +152,39 @@ fn ending(stop: Count?, crash: Count?) -> Ending {
 // What really happened: how each counter moved, and when each run that's over ended.
 pub spec data Past { world: World, ends: SpecMap<Counter, Instant> }
 
-// Whether each stop is a true reading, and no later run had begun before it.
+// Whether each stop is a true reading, each other run but the last crashed at some time after it
+// began, and no run began before an earlier one's end.
 spec fn Past.has_stops(self, machine: Workstation, index: Size) -> Bool {
   every at, stop in machine.stops {
     counter = Counter { machine: index, run: at + 1 }
-    match stop {
-      some(sample) => @ends.get(counter) is some(end)
-        and @world.shows(Reading { counter, sample }, end)
+    if stop is none and at == machine.stops.size - 1 {
+      @ends.get(counter) is none
+    } else {
+      @ends.get(counter) is some(end)
+        and (match stop {
+          some(sample) => @world.shows(Reading { counter, sample }, end)
+          none => @has_begun(counter, end)
+        })
         and every later in at + 1..machine.stops.size {
           @world.motion(Counter { machine: index, run: later + 1 }).line.is_at_most(end.ticks, 0)
         }
-      none => @ends.get(counter) is none and at == machine.stops.size - 1
+    }
+  }
+}
+
+// Whether the run is over, and its counter had got that far by its end.
+spec fn Past.had_reached(self, reading: Reading) -> Bool {
+  @ends.get(reading.counter) is some(end)
+    and is_at_least(@world.motion(reading.counter).line, end.ticks, reading.sample)
+}
+
+// Whether the stops are true, and just the runs that crashed are listed, with samples they reached.
+spec fn Past.has_ends(self, machine: Workstation, index: Size, crashes: Crashes) -> Bool {
+  @has_stops(machine, index) and every at, stop in machine.stops {
+    counter = Counter { machine: index, run: at + 1 }
+    match crashes.get(counter) {
+      some(sample) => @had_reached(Reading { counter, sample })
+      none => stop is not none or at == machine.stops.size - 1
     }
   }
 }
@@ -193,8 +217,8 @@ spec fn Past.bears_out(
     }
 }
 
-spec fn Past.has_all_stops(self, machines: [Workstation]) -> Bool {
-  every index, machine in machines { @has_stops(machine, index) }
+spec fn Past.has_all_ends(self, machines: [Workstation], crashes: Crashes) -> Bool {
+  every index, machine in machines { @has_ends(machine, index, crashes) }
 }
 
 // The marker's own machine just has the logged reading.
@@ -214,9 +238,16 @@ spec fn Past.bears_all_out(
   }
 }
 
-// Whether the clocks were steady, and every message and stop is true.
-spec fn Past.is_logged_by(self, machines: [Workstation], trips: [Trip]) -> Bool {
-  @has_all_stops(machines) and every trip in trips { @world.permits(trip) }
+// Whether the clocks were steady, and every message and stop is true, and nothing was read in a run
+// after it had crashed. The crash may have come any time later.
+spec fn Past.is_logged_by(self, machines: [Workstation], trips: [Trip], markers: [Marker]) -> Bool {
+  (every index, machine in machines { @has_stops(machine, index) })
+    and (every trip in trips { @world.permits(trip) })
+    and every reading: Reading {
+      if has_crashed(machines, reading.counter) and is_logged(reading, trips, markers) {
+        @had_reached(reading)
+      }
+    }
 }
 
 // A true log has no contradiction, and is right about where each machine was at every marker.
@@ -224,17 +255,19 @@ pub proof fn true_logs_are_right(
   past: Past,
   machines: [Workstation],
   trips: [Trip],
+  markers: [Marker],
   origin: Reading,
   instant: Instant,
 ) {
-  require past.is_logged_by(machines, trips), past.world.shows(origin, instant)
+  require past.is_logged_by(machines, trips, markers), past.world.shows(origin, instant)
 
   claim if Atlas.of(trips) returns atlas
-      and survey(machines, Crashes(), atlas, origin) returns finding {
+      and survey(machines, find_crashes(machines, trips, markers), atlas, origin) returns finding {
     finding is :placed(placements) and past.bears_all_out(placements, machines, origin, instant)
   }
 
   true_trips_fit(past.world, trips)
+  found_crashes_are_true(past, machines, trips, markers)
 }
 
 // More true messages never widen a row, or bring back a run that was ruled out.
@@ -243,16 +276,21 @@ pub proof fn more_messages_never_widen(
   machines: [Workstation],
   fewer: [Trip],
   more: [Trip],
+  markers: [Marker],
   origin: Reading,
   index: Size,
 ) {
-  require past.is_logged_by(machines, more), every trip in fewer { more.has(trip) }
+  require past.is_logged_by(machines, more, markers), every trip in fewer { more.has(trip) }
   require index < machines.size
 
   claim if Atlas.of(fewer) returns earlier
       and Atlas.of(more) returns later
-      and survey(machines, Crashes(), earlier, origin) returns :placed(wide)
-      and survey(machines, Crashes(), later, origin) returns :placed(narrow) {
+      and survey(machines, find_crashes(machines, fewer, markers), earlier, origin) returns :placed(
+        wide
+      )
+      and survey(machines, find_crashes(machines, more, markers), later, origin) returns :placed(
+        narrow
+      ) {
     narrow[index].is_within(wide[index], machines[index].stops.size)
   }
 
@@ -260,7 +298,7 @@ pub proof fn more_messages_never_widen(
     more_trips_refine(past.world, fewer, more)
     chains_never_widen(earlier, later, origin)
     if locate(earlier, origin) returns before and locate(later, origin) returns after {
-      narrower_spans_narrow_rows(past, machines[index], index, origin, before, after)
+      more_trips_narrow_rows(machines, fewer, more, markers, index, origin, before, after)
     }
   }
 }

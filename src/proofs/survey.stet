@@ -14,13 +14,18 @@ spec fn Past.is_told_by(
   self,
   span: Span,
   counter: Counter,
-  stop: Sample?,
+  ending: Ending,
   instant: Instant,
 ) -> Bool {
-  (if @has_begun(counter, instant) { span.last >= 0 } else { span.first < 0 })
-    and if stop is some(sample) {
-      if @is_over(counter, instant) { span.last >= sample } else { span.first <= sample }
+  (if @has_begun(counter, instant) { span.last >= 0 } else { span.first < 0 }) and match ending {
+    :still_recording => not @is_over(counter, instant)
+    :stopped(stop) => if @is_over(counter, instant) {
+      span.last >= stop
+    } else {
+      span.first <= stop
     }
+    :crashed(reached) => if @is_over(counter, instant) { span.last >= reached }
+  }
 }
 
 proof fn truth_is_placed(
@@ -31,7 +36,7 @@ proof fn truth_is_placed(
   spans: Spans,
   instant: Instant,
 ) {
-  require past.has_stops(machine, index), are_true(spans, past.world, instant)
+  require past.has_ends(machine, index, crashes), are_true(spans, past.world, instant)
   claim not is_in_two_runs(machine, index, crashes, spans)
   claim past.bears_out(
     place(recordings(machine, index, crashes, spans)),
@@ -43,7 +48,7 @@ proof fn truth_is_placed(
   spec found = recordings(machine, index, crashes, spans)
   prove every at, recording in found {
     counter = Counter { machine: index, run: at + 1 }
-    if recording.span is some(span) { past.is_told_by(span, counter, machine.stops[at], instant) }
+    if recording.span is some(span) { past.is_told_by(span, counter, recording.ending, instant) }
   }
 
   // A run only begins once those before it are over.
@@ -77,20 +82,42 @@ proof fn truth_is_placed(
   certainty_has_a_run(found)
 }
 
-proof fn narrower_spans_narrow_rows(
+proof fn found_crashes_are_true(
   past: Past,
-  machine: Workstation,
+  machines: [Workstation],
+  trips: [Trip],
+  markers: [Marker],
+) {
+  require past.is_logged_by(machines, trips, markers)
+  claim past.has_all_ends(machines, find_crashes(machines, trips, markers))
+}
+
+// More trips can only raise a crashed run's highest sample, which rules more out.
+proof fn more_trips_narrow_rows(
+  machines: [Workstation],
+  fewer: [Trip],
+  more: [Trip],
+  markers: [Marker],
   index: Size,
   origin: Reading,
   before: Spans,
   after: Spans,
 ) {
-  require past.has_stops(machine, index), are_within(after, before)
-  claim place_on(machine, index, Crashes(), origin, after)
-    .is_within(place_on(machine, index, Crashes(), origin, before), machine.stops.size)
+  require index < machines.size, are_within(after, before), every trip in fewer { more.has(trip) }
+
+  spec machine = machines[index]
+  spec lower = find_crashes(machines, fewer, markers)
+  spec higher = find_crashes(machines, more, markers)
+
+  claim place_on(machine, index, higher, origin, after)
+    .is_within(place_on(machine, index, lower, origin, before), machine.stops.size)
+
+  prove every counter, sample in lower {
+    higher.get(counter) is some(further) and further >= sample
+  }
 
   placements_never_widen(
-    recordings(machine, index, Crashes(), before),
-    recordings(machine, index, Crashes(), after),
+    recordings(machine, index, lower, before),
+    recordings(machine, index, higher, after),
   )
 }
