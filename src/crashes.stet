@@ -51,15 +51,7 @@ pub fn find_crashes(machines: [Workstation], trips: [Trip], markers: [Marker]) -
     include(edit crashes, trip.received)
   }
 
-  for at, marker in markers {
-    invariant every trip in trips {
-      covers(crashes, trip.sent) and covers(crashes, trip.received)
-    }
-
-    invariant every done in markers[..at] { covers(crashes, done.reading) }
-
-    include(edit crashes, marker.reading)
-  }
+  for marker in markers { include(edit crashes, marker.reading) }
 
   crashes
 }

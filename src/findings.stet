@@ -154,7 +154,6 @@ pub proof fn rows_never_widen(earlier: Simulation, later: Simulation, placed: Pl
       and find(later, placed) returns narrow
       and index != origin.counter.machine {
     if locate(old_atlas, origin) returns before and locate(new_atlas, origin) returns after {
-      prove are_within(after, before)
       prove wide[index] == place_on(machines, index, earlier.now, before)
       prove narrow[index] == place_on(machines, index, later.now, after)
       time_only_narrows(machines, index, earlier.now, before, later.now, after)

@@ -224,6 +224,7 @@ pub proof fn placements_never_widen(earlier: [Recording], later: [Recording]) {
   require follow(later, earlier)
   claim place(later).is_within(place(earlier), earlier.size)
 
+  // `place` offers just the possible positions, and knowing more makes no new one possible.
   prove every at in 0..earlier.size {
     every sample: Sample {
       if is_possible(later, at, sample) { is_possible(earlier, at, sample) }

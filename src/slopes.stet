@@ -51,13 +51,11 @@ pub fn Slopes.under(self, pivot: Point, point: Point) -> Slopes? {
   } by {
     compares_with_chord(slope, pivot, point)
     order_is_transitive(@low.ratio(), slope, chord(pivot, point))
-    order_is_transitive(chord(pivot, point), @low.ratio(), slope)
     order_is_transitive(chord(pivot, point), slope, @high.ratio())
   }
 
   proof compares_with_chord(@low.ratio(), pivot, point)
   proof order_is_transitive(@low.ratio(), @high.ratio(), chord(pivot, point))
-  proof order_is_transitive(chord(pivot, point), @low.ratio(), @high.ratio())
 
   run = point.x - pivot.x
   rise = point.y - pivot.y

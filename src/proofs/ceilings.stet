@@ -94,7 +94,6 @@ proof fn turning_raises(
     spec next = points[at + 1]
     compares_with_chord(low, pivot, next)
     compares_with_chord(high, next, pivot)
-    steeper_is_higher(turned, slope, x - next.x, y - next.y)
     line_is_below(line, next, x, y)
   }
 }
