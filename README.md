@@ -66,7 +66,8 @@ saying something twice counts once. Names, rates and comments are as in a scenar
 
 A message gives the sender's counter as it left, and the receiver's as it arrived. A stop gives the
 counter as that run ended. Samples go from 0 to 2^48. A machine's runs go from 1 to the highest
-that's named, and each but the last needs a stop. This is examples/night.log:
+that's named, and some line has to name each of those below it, since a skipped number is likely a
+slip. The last run is still recording unless it has a stop. This is examples/night.log:
 
     machine desk
     machine booth
@@ -100,8 +101,11 @@ exit code is 4.
 - No steady speeds fit a pair of runs. Its drift and offset read "contradicted", and standard error
   gives the file and line of at most three messages that can't all be true.
 - A marker reaches either of those runs, or its routes disagree, or it's surely both before one
-  run's stop and in or after a later run. Every machine but its own then reads "exchanges
+  run's end and in or after a later run. Every machine but its own then reads "exchanges
   contradict", and standard error says why.
+
+**A loop of links that disagrees over only part of a marker's range can go unreported.** Each time
+around, it trims a little from the range. If that soon stops, what's left is given as the range.
 
 `--without NAME`, which may be repeated, ignores the messages to and from that machine, so that one
 bad clock needn't silence the rest. A mistake in a log exits with 1, and names its file and line.
@@ -109,6 +113,19 @@ bad clock needn't silence the rest. A mistake in a log exits with 1, and names i
 A million messages with 1,000 markers took 1 to 2 s and 240 MB, on 2 to 200 machines. The time grows
 with the markers times the linked pairs of runs: 16 machines that were all linked, and each
 restarted 20 times, took 5 s.
+
+### Crashes
+A workstation that crashes or loses power never logs its stop, and you needn't add one. A run that
+has no stop, and isn't its machine's last, crashed. That alone leaves the exit code at 0.
+
+A crashed run got at least as far as its highest sample in any marker or message, sent or received.
+Messages that `--without` ignores don't count toward that sample, which is 0 if nothing else does,
+but they still name the run.
+- A marker whose whole range is below that sample is surely before the run's end, as with a stop.
+  That goes both for its rows and for contradictions.
+- Past that sample, the log doesn't show when the crash came. Until a later run has surely begun, a
+  marker keeps its whole range in the crashed run, with the note "if this run was recording". If you
+  know where the recording really ends, a stop line cuts the range off there.
 
 ## How it works
 A message can't arrive before it's sent. So each one gives a point that the line relating two
@@ -118,8 +135,8 @@ node keeps the few points that matter (src/fit.stet), filed by the runs that the
 carries a marker along every route, and keeps the overlap (src/chain.stet). src/simulation.stet is
 the network, and src/findings.stet and src/placement.stet match a node's ranges with each machine's
 recordings. A log is read by src/session.stet, and all of its messages go into one atlas, which
-src/survey.stet asks about each marker. src/lineage.stet catches a loop of links that disagrees, and
-src/blame.stet picks the lines to name.
+src/survey.stet asks about each marker. src/crashes.stet looks up how far each crashed run got,
+src/lineage.stet catches a loop of links that disagrees, and src/blame.stet picks the lines to name.
 
 Every node learns about every link, so it suits a studio and not hundreds of machines. With some
 drift and 2 ms of jitter, eight hours with 1,000 markers took 7 s for a row of 64 machines, and 8 s
@@ -161,7 +178,8 @@ Here the true sample is the simulated counter's, which is proved to count steadi
 at its rate and drift (src/truth.stet).
 
 **Of a log,** once it's been read, and before its rows are printed. If the clocks were steady (up to
-2^32 times apart), and its messages, stops and markers are true:
+2^32 times apart), and its messages, stops and markers are true, however long each crashed run went
+on after its highest sample:
 - No pair of runs and no marker is contradicted.
 - If a machine was recording in one of the log's runs, a marker has a row for that run, whose range
   has the true sample or is `?`. A row with no note is its only one, and it was recording.
@@ -170,6 +188,9 @@ at its rate and drift (src/truth.stet).
 And whether or not it's true:
 - A pair of runs allows exactly the lines that its messages allow, in any order and with any
   repeats. So it's contradicted just when no steady speeds fit.
+- The runs that count as crashed are just those with no stop that aren't their machine's last. Each
+  one's sample is the highest in its markers and messages, or else 0, in any order and with any
+  repeats.
 - A marker has no placement at all if it reaches such a pair, if its routes have no sample in
   common, or if it's surely in two runs of one machine.
 - The messages that are blamed for a contradicted pair are among its own, and can't all be true.
@@ -191,4 +212,7 @@ And whether or not it's true:
 - Printing a log's report and its contradictions. Random logs compare the rows with the truth.
 - That at most three messages are blamed, and that their files and lines are the right ones.
 - That a loop that disagrees is found promptly, and a million messages are lined up in seconds.
-- Reading scenarios and logs, `--without`, the command line and the exit codes.
+- That a log's report goes by its crashed runs' highest samples. Random logs compare it with the
+  report that typed-in stops give.
+- Reading scenarios and logs, refusing a skipped run, `--without`, the command line and the exit
+  codes.
