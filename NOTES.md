@@ -1,8 +1,8 @@
 # Notes
 
 ## Open questions
-- **May a marker be in a crashed run, past that run's highest sample?** It may. The ticket says to go
-  by that sample in place of the stop, but the machine can have recorded for long after it last
+- **May a marker be in a crashed run, past that run's highest sample?** It may. The ticket says to
+  go by that sample in place of the stop, but the machine can have recorded for long after it last
   logged anything. Cutting a range off there, or saying "not recording", would break rules 1, 5 and
   6, and a later message could widen the range again, against rule 2. So the sample only shows that
   a marker is before the run's end. Past it, the row keeps its whole range, with the note "if this
