@@ -74,10 +74,12 @@ pub fn read_session(files: [LogFile]) -> Session {
     }
   }
 
+  // This comes first, so that the lines are freed before the sort.
+  machines = roster.workstations()
   markers.sort_by(marker => (order(marker.reading), marker.name[..]))
   markers.dedup()
   trips = sources.keys().sorted_by(trip => (order(trip.sent), order(trip.received)))
-  Session { machines: roster.workstations(), trips, markers, sources }
+  Session { machines, trips, markers, sources }
 }
 
 fn order(reading: Reading) -> (Int, Int, Int) {
