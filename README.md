@@ -118,6 +118,9 @@ restarted 20 times, took 5 s.
 A workstation that crashes or loses power never logs its stop, and you needn't add one. A run that
 has no stop, and isn't its machine's last, crashed. That alone leaves the exit code at 0.
 
+**If a machine crashed and never came back, do add a stop.** Its last run is otherwise taken to be
+still recording, and later markers get ranges there with no note.
+
 A crashed run got at least as far as its highest sample in any marker or message, sent or received.
 Messages that `--without` ignores don't count toward that sample, which is 0 if nothing else does,
 but they still name the run.
@@ -153,19 +156,19 @@ that the nodes are given their counters' true readings:
 - Receiving a valid message never widens or loses a range, over any number of links.
 
 **Of a node,** whether or not its messages are true. It panics on one that's from its own machine,
-or that acknowledges more than it has logged.
+or that acknowledges news that it never had.
 - It answers every ping, and takes in every message and all of its news. For each pair of runs, it
-  allows exactly the lines that the messages between those two runs allow. A restart moves it to a
-  run that it has never used.
+  allows just the speeds and offsets that the messages between those two runs allow. A restart moves
+  it to a run that it has never used.
 - Its range on a neighbor is no wider than the messages that it has heard of force it to be.
 - It gives no range if the position reaches a counter whose exchanges contradict each other, and the
   exchanges that it blames really do.
-- Its log leaves out nothing that it knows, even once it's trimmed, and a message has all of the log
-  that its neighbor hasn't acknowledged.
+- The news that it keeps for its neighbors leaves out nothing that it knows, and each message has
+  all of that news that the neighbor hasn't acknowledged.
 - Working out a marker's ranges always comes to an end. It only gives up on a loop of links if no
   steady clocks could have made those exchanges.
 
-**Of a marker's rows,** before they're printed, for any scenario, seed and `--until`:
+**Of a simulation's rows,** before they're printed, for any scenario, seed and `--until`:
 - If a machine was recording, it has a row for that run, whose range has the true sample or is `?`.
   So "not recording" is right. A row with no note is the machine's only one, and it was recording.
 - As the session goes on, no row widens, and a run that's been ruled out stays out. Only a run that
@@ -177,23 +180,32 @@ or that acknowledges more than it has logged.
 Here the true sample is the simulated counter's, which is proved to count steadily from each start,
 at its rate and drift (src/truth.stet).
 
-**Of a log,** once it's been read, and before its rows are printed. If the clocks were steady (up to
-2^32 times apart), and its messages, stops and markers are true, however long each crashed run went
-on after its highest sample:
+**Of a true log,** once it's been read, and before its rows are printed. Its messages, stops and
+markers have to be true, and the clocks steady (up to 2^32 times apart). A crashed run may have gone
+on for any time after its highest sample, but a last run with no stop must really be still
+recording.
 - No pair of runs and no marker is contradicted.
 - If a machine was recording in one of the log's runs, a marker has a row for that run, whose range
   has the true sample or is `?`. A row with no note is its only one, and it was recording.
 - More true messages among the same runs never widen a row, or bring back a run that was ruled out.
 
-And whether or not it's true:
-- A pair of runs allows exactly the lines that its messages allow, in any order and with any
-  repeats. So it's contradicted just when no steady speeds fit.
+**Of any log,** whether or not it's true:
+- A pair of runs allows just the speeds and offsets that its messages allow, in any order and with
+  any repeats. It's contradicted just when there are none.
 - The runs that count as crashed are just those with no stop that aren't their machine's last. Each
   one's sample is the highest in its markers and messages, or else 0, in any order and with any
   repeats.
-- A marker has no placement at all if it reaches such a pair, if its routes have no sample in
-  common, or if it's surely in two runs of one machine.
-- The messages that are blamed for a contradicted pair are among its own, and can't all be true.
+- A marker is contradicted if it reaches a contradicted pair, or if the ranges from two of its
+  routes have no sample in common. It also is if its whole range is below one run's stop (or a
+  crashed run's highest sample), and a later run of that machine had surely begun.
+- The messages that are blamed for a contradicted pair can't all be true.
+
+**It isn't proved that every contradiction is caught,** in a log or by a node, and some aren't.
+- Two messages that disagree by just one sample can pass.
+- A range is rounded outward at each link, so a loop can hide about a sample of error for each link.
+- A marker that's a crashed run's highest sample isn't checked against that machine's later runs.
+
+REVIEWS.md has an example of each.
 
 ## What's only tested
 - That news reaches every node, despite lost, repeated and reordered messages, and that it stops
@@ -210,7 +222,9 @@ And whether or not it's true:
   list of a machine's recordings is proved to leave out the starts and stops that are still to come.
 - That the order of a log's files and lines, and any repeats, never change its printed report.
 - Printing a log's report and its contradictions. Random logs compare the rows with the truth.
-- That at most three messages are blamed, and that their files and lines are the right ones.
+- That a log's rows are narrow. Rows that were all `?` would meet the proofs about a true log.
+- That at most three messages are blamed, that they're the pair's own, and that their files and
+  lines are the right ones.
 - That a loop that disagrees is found promptly, and a million messages are lined up in seconds.
 - That a log's report goes by its crashed runs' highest samples. Random logs compare it with the
   report that typed-in stops give.
