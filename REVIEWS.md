@@ -102,3 +102,97 @@ These follow the ticket or the notes, but could hurt a user. The first three sta
 
 On the open question in NOTES.md, I agree with the program. Cutting a range off at a crashed run's
 highest sample would lose the true sample.
+
+## 2027-01-07, again, mostly of simulations and running time
+I found no wrong range and no panic. I found two more ways to wait minutes, and one lesser bug. The
+program hasn't changed since the review above, so its four bugs still stand.
+
+### What I tried
+- 6,000 random scenarios, with extreme rates, drifts and seeds, delays longer than the interval,
+  losses up to 100%, empty runs, and markers a microsecond from a restart. Rows, true columns,
+  drifts and offsets agreed with a truth worked out separately. Neither a later `--until` nor one
+  more link widened a row.
+- The build from before crashes were accepted, on those scenarios and on 5,000 random logs with all
+  of their stops, some with slips or `--without`. It gave the same reports, and for logs the same
+  errors and exit codes. On a million messages, the two builds' times were within the noise.
+- Odd times, numbers, names and line endings, a tail of NULs, files reached by links and pipes, odd
+  file names, 5,000 files at once, and closed standard streams.
+- Time and memory for rows, stars, rings and fully linked studios, with many restarts, machines that
+  stay off, slow links, 100 days, and up to 100,000 markers. Up to three ran at once, on four cores.
+
+### Bugs, worst first
+**1. A ring of machines that restart in turn takes minutes, even if it's small.** This true log has
+16 machines, each linked only to its two neighbors, and each crashing about 50 times.
+
+    awk -v n=16 -v runs=50 '
+      function at(m, t) {
+        t += m * P / n; return sprintf("m%d %d %d", m, t / P + 1, t % P * (1 + m * 1e-6)) }
+      BEGIN { P = 1382400000 / runs
+        for (m = 0; m < n; m++) print "machine m" m
+        for (i = 0; i < 1e6; i++) { a = int(rand() * n); b = (a + (rand() < 0.5 ? 1 : n - 1)) % n
+          print "message", at(a, i * 1382), at(b, i * 1382 + 10 + rand() * 100) }
+        for (i = 0; i < 1000; i++) print "marker k", at(i % n, i * 1382000) }' | tmp/main --log
+
+- Right: seconds, as the ticket for `--log` asks of a million messages with 1,000 markers. README.md
+  says that the time grows with the markers times the linked pairs of runs. By that it should take
+  about 2 s, since 16 fully linked machines with 4,905 pairs took 6 s. So it isn't bug 2 above,
+  whose logs have far more pairs.
+- Seen: 78 s, and twice the restarts take four or five times as long.
+
+  | `n` | `runs` | Pairs of runs | Time  |
+  |-----|--------|---------------|-------|
+  | 16  | 20     | 654           | 9 s   |
+  | 16  | 50     | 1,614         | 78 s  |
+  | 16  | 100    | 3,214         | 380 s |
+  | 64  | 20     | 2,622         | 110 s |
+  | 4   | 200    | 1,602         | 55 s  |
+
+- Simulations do it too, though README.md lists as tested that a marker is placed quickly after many
+  restarts. This took 68 s, against 4 s with no markers and 11 s without the link from m15 to m0.
+
+      awk 'BEGIN { print "session 8h"
+        for (m = 0; m < 16; m++) { print "machine m" m, "--drift", m
+          print "link m" m, "m" (m + 1) % 16, "--jitter 2ms"
+          for (r = 1; r <= 50; r++) print "restart m" m, "--at", r * 576 - m * 36 "s" }
+        for (i = 0; i < 1000; i++) print "marker k --on m" i % 16, "--at", i * 28 "s" }' | tmp/main
+
+**2. A simulation takes minutes if its links' delay is many intervals long.** These are ten minutes
+of eight machines that ping quickly, over links as slow as a satellite's.
+
+    awk -v delay=300ms 'BEGIN { print "session 10m --interval 10ms"
+      for (a = 0; a < 8; a++) { print "machine m" a, "--drift", a * 7.3
+        for (b = 0; b < a; b++) print "link m" a, "m" b, "--delay", delay, "--jitter 50ms" }
+      print "marker k --on m0 --at 5m" }' | tmp/main
+
+- Right: seconds. With `delay=200us` it sends the same 6.7 million messages, and takes 3.5 s. The
+  slow case that README.md and NOTES.md accept has no drift and no jitter, and this has both.
+- Seen: 247 s, or 30 s with `delay=50ms`. Memory grows too. Eight hours of eight fully linked
+  machines, with the usual interval and `--delay 10m --jitter 10m`, had taken 3.2 GB when I stopped
+  it at 100 s. With `--jitter 2ms` alone, it takes 1 s and 14 MB.
+
+**3. A log file whose lines end in a lone CR is silently ignored, if it begins with a comment.**
+Such files are rare now. Here, base.log is the six-line log under "For the owner to decide" above.
+
+    printf '# booth\rmarker cough booth 1 500000\r' | tmp/main --log base.log -
+
+- Right: the marker is placed, or the file is refused with exit code 1, as one is that has several
+  such lines and no comment.
+- Seen: exit code 0, nothing on standard error, and a report without the marker.
+
+### For the owner to decide
+**One extra digit in a message can move a crash, and no line is named.** This follows the ticket.
+Add these lines to base.log. The first has 5000100 for 500010, which passes for a slow message, and
+so becomes the crashed run's highest sample.
+
+    message desk 1 500000 booth 1 5000100
+    message desk 1 1500000 booth 2 20010
+    message booth 2 20010 desk 1 1500020
+    message desk 1 3000000 booth 2 1520010
+    message booth 2 1520010 desk 1 3000020
+    marker gap desk 1 1200000
+    marker late desk 1 2000000
+
+`gap` loses its note "if this run was recording", and reads as surely in the booth's run 1. `late`
+is contradicted, as "before the crash of run 1 of booth, and yet in or after its run 2", which
+leaves you to search the files for that run's highest sample. Should that complaint give the file
+and line of the sample?
