@@ -733,3 +733,61 @@ test "a skipped run is a mistake, however high the next one is" with scenarios {
       == failure(1, "night.log line 7: booth has a run {run}, but no line names its run 2")
   })
 }
+
+const slip_report = """
+  Clocks
+  from   run  to    run  drift (ppm)         offset (samples)
+  booth    1  desk    1  -27.500 to +27.501  -14 to 14
+  booth    2  desk    1  -14.667 to +14.667  1479988 to 1480012
+
+  Marker slip, placed on booth in run 1 at sample 2000000
+  machine  run    first     last  width
+  booth      1  2000000  2000000      1
+  desk       -        ?        ?      ?  exchanges contradict
+
+  Marker intro, placed on desk in run 1 at sample 500000
+  machine  run   first    last  width
+  booth      1  499989  500011     23
+  desk       1  500000  500000      1
+  """
+
+test "a marker in a run that was surely over is contradicted, even at its highest sample or stop"
+    with scenarios {
+  with_tool(() => {
+    (stop, end) = each(("", "crash"), ("stop booth 1 2000000\n", "stop"))
+    markers = "marker intro desk 1 500000\nmarker slip booth 1 2000000\n"
+    expect run_command("--log", input: "{power_cut_log}\n{stop}{markers}") == CommandResult {
+      exit_code: 4,
+      stdout: "{slip_report}\n",
+      stderr: "lineup: marker slip, placed on booth in run 1 at sample 2000000: "
+        + "it's before the {end} of run 1 of booth, and yet in or after its run 2\n",
+    }
+  })
+}
+
+const bang_report = """
+  Clocks
+  from   run  to    run  drift (ppm)         offset (samples)
+  booth    1  desk    1  -27.500 to +27.501  -14 to 14
+  booth    2  desk    1  -14.667 to +14.667  1479988 to 1480012
+
+  Marker bang, placed on booth in run 1 at sample 1479990
+  machine  run    first     last  width
+  booth      1  1479990  1479990      1
+  desk       1  1479963  1480017     55
+  """
+
+test "a marker keeps its range if the next run may not have begun" with scenarios {
+  with_tool(() => {
+    expect run_command("--log", input: "{power_cut_log}\nmarker bang booth 1 1479990\n")
+      == CommandResult { stdout: "{bang_report}\n" }
+  })
+}
+
+test "a contradicted marker still shows how far its crashed run got" with scenarios {
+  with_tool(() => {
+    markers = "marker good desk 1 1800000\nmarker slip booth 1 2000000\n"
+    stderr = run_command("--log", input: "{power_cut_log}\n{markers}").stderr
+    expect stderr.contains("marker slip,") and stderr.contains("marker good,")
+  })
+}
