@@ -25,6 +25,17 @@ pub fn survey(machines: [Workstation], crashes: Crashes, atlas: Atlas, origin: R
     == (locate(atlas, origin) returns spans
       and every index, machine in machines { not is_in_two_runs(machine, index, crashes, spans) })
 
+  // A marker is never placed once a later run of its own machine had surely begun.
+  claim if result is :placed(_) and locate(atlas, origin) returns spans {
+    every index, machine in machines {
+      every at in 0..machine.stops.size {
+        if index == origin.counter.machine and 1 <= origin.counter.run <= at {
+          if spans.get(Counter { machine: index, run: at + 1 }) is some(span) { span.first < 0 }
+        }
+      }
+    }
+  }
+
   // If all that it's given is true, it meets none, and is right about where each machine was.
   claim every past: Past {
     every instant: Instant {
