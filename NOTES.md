@@ -62,9 +62,10 @@
   `--without` ignores still names its runs, and a machine line names none.
 - Only a log's first mistake is reported. A skipped run is blamed on the first line that names a
   later run, and a second rate or stop on the later line.
-- A marker is surely before a run's end only if its whole range is below the stop's sample, or a
-  crashed run's highest. That goes for its own machine too, whose other runs can contradict it like
-  any other's.
+- A marker is surely before the end of its own run, even at that run's stop or highest sample. It's
+  surely before another run's end only if its whole range is below the stop's sample, or a crashed
+  run's highest. Its own machine's other runs can contradict it like any other's.
+- A marker that's contradicted still counts toward its crashed run's highest sample.
 - A mistake in a log is reported before an unknown name in `--without`, and lost output exits with 3
   even if there's a contradiction.
 

@@ -101,8 +101,8 @@ exit code is 4.
 - No steady speeds fit a pair of runs. Its drift and offset read "contradicted", and standard error
   gives the file and line of at most three messages that can't all be true.
 - A marker reaches either of those runs, or its routes disagree, or it's surely both before one
-  run's end and in or after a later run. Every machine but its own then reads "exchanges
-  contradict", and standard error says why.
+  run's end and in or after a later run. It's always before the end of its own run. Every machine
+  but its own then reads "exchanges contradict", and standard error says why.
 
 **A loop of links that disagrees over only part of a marker's range can go unreported.** Each time
 around, it trims a little from the range. If that soon stops, what's left is given as the range.
@@ -181,9 +181,9 @@ Here the true sample is the simulated counter's, which is proved to count steadi
 at its rate and drift (src/truth.stet).
 
 **Of a true log,** once it's been read, and before its rows are printed. Its messages, stops and
-markers have to be true, and the clocks steady (up to 2^32 times apart). A crashed run may have gone
-on for any time after its highest sample, but a last run with no stop must really be still
-recording.
+markers have to be true, each marker placed before its run ended, and the clocks steady (up to 2^32
+times apart). A crashed run may have gone on for any time after its highest sample, but a last run
+with no stop must really be still recording.
 - No pair of runs and no marker is contradicted.
 - If a machine was recording in one of the log's runs, a marker has a row for that run, whose range
   has the true sample or is `?`. A row with no note is its only one, and it was recording.
@@ -196,14 +196,14 @@ recording.
   one's sample is the highest in its markers and messages, or else 0, in any order and with any
   repeats.
 - A marker is contradicted if it reaches a contradicted pair, or if the ranges from two of its
-  routes have no sample in common. It also is if its whole range is below one run's stop (or a
-  crashed run's highest sample), and a later run of that machine had surely begun.
+  routes have no sample in common. It also is if it was placed in one run, or its whole range is
+  below that run's stop (or a crashed run's highest sample), and a later run of that machine had
+  surely begun.
 - The messages that are blamed for a contradicted pair can't all be true.
 
 **It isn't proved that every contradiction is caught,** in a log or by a node, and some aren't.
 - Two messages that disagree by just one sample can pass.
 - A range is rounded outward at each link, so a loop can hide about a sample of error for each link.
-- A marker that's a crashed run's highest sample isn't checked against that machine's later runs.
 
 REVIEWS.md has an example of each.
 

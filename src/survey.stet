@@ -22,8 +22,9 @@ pub type Finding =
 pub fn survey(machines: [Workstation], crashes: Crashes, atlas: Atlas, origin: Reading) -> Finding {
   // A marker is placed just when its routes meet no contradiction, and no machine is in two runs.
   claim (result is :placed(_))
-    == (locate(atlas, origin) returns spans
-      and every index, machine in machines { not is_in_two_runs(machine, index, crashes, spans) })
+    == (locate(atlas, origin) returns spans and every index, machine in machines {
+      not is_in_two_runs(machine, index, crashes, origin, spans)
+    })
 
   // A marker is never placed once a later run of its own machine had surely begun.
   claim if result is :placed(_) and locate(atlas, origin) returns spans {
@@ -41,26 +42,36 @@ pub fn survey(machines: [Workstation], crashes: Crashes, atlas: Atlas, origin: R
     every instant: Instant {
       if past.has_all_ends(machines, crashes)
           and atlas.is_true_of(past.world)
-          and past.world.shows(origin, instant) {
+          and past.had_marker(origin, instant) {
         result is :placed(placements) and past.bears_all_out(placements, machines, origin, instant)
       }
     }
   }
 
   spans = locate(atlas, origin) catch why { return :contradicted(:links(why)) }
-  if first_overlap(machines, crashes, spans) is some(conflict) { return :contradicted(conflict) }
+  if first_overlap(machines, crashes, origin, spans) is some(conflict) {
+    return :contradicted(conflict)
+  }
+
   :placed(
     List.filled_by(machines.size, index => place_on(machines[index], index, crashes, origin, spans))
   )
 }
 
 // Whether the spans are surely both before one run's end, and in or after a later run.
-spec fn is_in_two_runs(machine: Workstation, index: Size, crashes: Crashes, spans: Spans) -> Bool {
+spec fn is_in_two_runs(
+  machine: Workstation,
+  index: Size,
+  crashes: Crashes,
+  origin: Reading,
+  spans: Spans,
+) -> Bool {
   any later in 0..machine.stops.size {
     any earlier in 0..later {
+      counter = Counter { machine: index, run: earlier + 1 }
       spans.get(Counter { machine: index, run: later + 1 }) is some(span)
         and span.first >= 0
-        and is_before_end(machine, Counter { machine: index, run: earlier + 1 }, crashes, spans)
+        and (counter == origin.counter or is_before_end(machine, counter, crashes, spans))
     }
   }
 }
@@ -76,36 +87,62 @@ spec fn is_before_end(
   }
 }
 
-fn first_overlap(machines: [Workstation], crashes: Crashes, spans: Spans) -> Conflict? {
-  claim (result is none)
-    == every index, machine in machines { not is_in_two_runs(machine, index, crashes, spans) }
+fn first_overlap(
+  machines: [Workstation],
+  crashes: Crashes,
+  origin: Reading,
+  spans: Spans,
+) -> Conflict? {
+  claim (result is none) == every index, machine in machines {
+    not is_in_two_runs(machine, index, crashes, origin, spans)
+  }
+
   claim every past: Past {
     every instant: Instant {
-      if past.has_all_ends(machines, crashes) and are_true(spans, past.world, instant) {
+      if past.has_all_ends(machines, crashes)
+          and past.had_marker(origin, instant)
+          and are_true(spans, past.world, instant) {
         result is none
       }
     }
   } by {
-    if past.has_all_ends(machines, crashes) and are_true(spans, past.world, instant) {
+    if past.has_all_ends(machines, crashes)
+        and past.had_marker(origin, instant)
+        and are_true(spans, past.world, instant) {
       prove every index, machine in machines {
-        not is_in_two_runs(machine, index, crashes, spans)
+        not is_in_two_runs(machine, index, crashes, origin, spans)
       } by {
-        truth_is_placed(past, machine, index, crashes, spans, instant)
+        truth_is_in_one_run(past, machine, index, crashes, origin, spans, instant)
       }
     }
   }
 
   for index, machine in machines {
-    if overlap_on(machine, index, crashes, spans) is some(overlap) { return :runs(index, overlap) }
+    if overlap_on(machine, index, crashes, origin, spans) is some(overlap) {
+      return :runs(index, overlap)
+    }
   }
 
   none
 }
 
-fn overlap_on(machine: Workstation, index: Size, crashes: Crashes, spans: Spans) -> Overlap? {
-  claim (result is not none) == is_in_two_runs(machine, index, crashes, spans)
+fn overlap_on(
+  machine: Workstation,
+  index: Size,
+  crashes: Crashes,
+  origin: Reading,
+  spans: Spans,
+) -> Overlap? {
+  claim (result is not none) == is_in_two_runs(machine, index, crashes, origin, spans)
 
-  find_overlap(recordings(machine, index, crashes, spans))
+  var found = recordings(machine, index, crashes, spans)
+
+  // A marker's own run was recording as it was placed, however soon after that it ended.
+  if index == origin.counter.machine and edit found.get(origin.counter.run - 1) is some(own) {
+    own.ending = :still_recording
+  }
+
+  find_overlap(found)
 }
 
 fn place_on(
@@ -205,6 +242,11 @@ spec fn Past.is_recording(self, counter: Counter, instant: Instant) -> Bool {
     and if @ends.get(counter) is some(end) { instant.ticks < end.ticks }
 }
 
+// Whether a marker with this reading could have been placed at that instant.
+spec fn Past.had_marker(self, origin: Reading, instant: Instant) -> Bool {
+  @world.shows(origin, instant) and not @is_over(origin.counter, instant)
+}
+
 // Whether the placement has the true sample if the machine was recording, and is only certain then.
 spec fn Past.bears_out(
   self,
@@ -270,7 +312,7 @@ pub proof fn true_logs_are_right(
   origin: Reading,
   instant: Instant,
 ) {
-  require past.is_logged_by(machines, trips, markers), past.world.shows(origin, instant)
+  require past.is_logged_by(machines, trips, markers), past.had_marker(origin, instant)
 
   claim if Atlas.of(trips) returns atlas
       and survey(machines, find_crashes(machines, trips, markers), atlas, origin) returns finding {

@@ -28,6 +28,49 @@ spec fn Past.is_told_by(
   }
 }
 
+proof fn runs_are_told(
+  past: Past,
+  machine: Workstation,
+  index: Size,
+  crashes: Crashes,
+  spans: Spans,
+  instant: Instant,
+) {
+  spec found = recordings(machine, index, crashes, spans)
+
+  require past.has_ends(machine, index, crashes), are_true(spans, past.world, instant)
+
+  claim every at, recording in found {
+    counter = Counter { machine: index, run: at + 1 }
+    if recording.span is some(span) { past.is_told_by(span, counter, recording.ending, instant) }
+  }
+
+  // A run only begins once those before it are over.
+  claim every later in 0..found.size {
+    every earlier in 0..later {
+      if past.has_begun(Counter { machine: index, run: later + 1 }, instant) {
+        past.is_over(Counter { machine: index, run: earlier + 1 }, instant)
+      }
+    }
+  }
+}
+
+proof fn truth_is_in_one_run(
+  past: Past,
+  machine: Workstation,
+  index: Size,
+  crashes: Crashes,
+  origin: Reading,
+  spans: Spans,
+  instant: Instant,
+) {
+  require past.has_ends(machine, index, crashes), are_true(spans, past.world, instant)
+  require past.had_marker(origin, instant)
+  claim not is_in_two_runs(machine, index, crashes, origin, spans)
+
+  runs_are_told(past, machine, index, crashes, spans, instant)
+}
+
 proof fn truth_is_placed(
   past: Past,
   machine: Workstation,
@@ -37,7 +80,6 @@ proof fn truth_is_placed(
   instant: Instant,
 ) {
   require past.has_ends(machine, index, crashes), are_true(spans, past.world, instant)
-  claim not is_in_two_runs(machine, index, crashes, spans)
   claim past.bears_out(
     place(recordings(machine, index, crashes, spans)),
     machine.stops.size,
@@ -46,19 +88,7 @@ proof fn truth_is_placed(
   )
 
   spec found = recordings(machine, index, crashes, spans)
-  prove every at, recording in found {
-    counter = Counter { machine: index, run: at + 1 }
-    if recording.span is some(span) { past.is_told_by(span, counter, recording.ending, instant) }
-  }
-
-  // A run only begins once those before it are over.
-  prove every later in 0..found.size {
-    every earlier in 0..later {
-      if past.has_begun(Counter { machine: index, run: later + 1 }, instant) {
-        past.is_over(Counter { machine: index, run: earlier + 1 }, instant)
-      }
-    }
-  }
+  runs_are_told(past, machine, index, crashes, spans, instant)
 
   // So the true sample is among those that `place` is proved to keep.
   prove every at in 0..found.size {
