@@ -791,3 +791,47 @@ test "a contradicted marker still shows how far its crashed run got" with scenar
     expect stderr.contains("marker slip,") and stderr.contains("marker good,")
   })
 }
+
+const booth_markers_report = """
+  Clocks
+  from   run  to    run  drift (ppm)         offset (samples)
+  booth    1  desk    1  -27.500 to +27.501  -14 to 14
+
+  Marker cough, placed on booth in run 1 at sample 500000
+  machine  run   first    last  width
+  booth      1  500000  500000      1
+  desk       1  499989  500011     23
+
+  Marker outro, placed on booth in run 1 at sample 800000
+  machine  run   first    last  width
+  booth      1  800000  800000      1
+  desk       1  799989  800011     23
+  """
+
+test "a lone CR ends a comment in a log" with scenarios {
+  with_tool(() => {
+    write_file("desk.log", "{first_run_log}\n".replace("\n", "\r\n"))
+    write_file(
+      "booth.log",
+      "# The booth's markers\rmarker cough booth 1 500000 # loud\rmarker outro booth 1 800000\r",
+    )
+    expect run_command("--log desk.log booth.log")
+      == CommandResult { stdout: "{booth_markers_report}\n" }
+  })
+}
+
+const clap_report = """
+  After 10ms: 0 messages sent, 0 received
+
+  Marker clap, placed on desk at 5ms
+  machine  true run  true sample  run  first  last  width
+  desk            1          240    1    240   240      1
+  """
+
+test "a lone CR ends a comment in a scenario" with scenarios {
+  with_tool(() => {
+    input =
+      "session 10ms --interval 1us\nmachine desk\n# One marker\rmarker clap --on desk --at 5ms\r"
+    expect run_command("", input: input) == CommandResult { stdout: "{clap_report}\n" }
+  })
+}
