@@ -1,4 +1,5 @@
 // These tests run the real main on a simulated machine.
+import random { Rng }
 import server/scenarios { CommandResult, run_command, write_file }
 
 // With no drift or jitter, a delay of 1 ms is 48 samples each way. Rounding adds a little, and so
@@ -833,5 +834,40 @@ test "a lone CR ends a comment in a scenario" with scenarios {
     input =
       "session 10ms --interval 1us\nmachine desk\n# One marker\rmarker clap --on desk --at 5ms\r"
     expect run_command("", input: input) == CommandResult { stdout: "{clap_report}\n" }
+  })
+}
+
+table LineEnding | text: Str {
+  lf             | "\n"
+  crlf           | "\r\n"
+  cr             | "\r"
+}
+
+// Adds comments and blank lines, and returns the text with LFs and with a mix of endings.
+fn with_any_endings(text: Str, edit rng: Rng) -> (Text, Text) {
+  var plain = "", mixed = ""
+  for line in text.lines() {
+    ending = LineEnding.all[rng.below(3)].text
+    padded = ["{line}\n", "{line} # Why\n", "# Next\n{line}\n", "{line}\n\n"][rng.below(4)]
+    plain.add(padded)
+    mixed.add(padded.replace("\n", ending))
+  }
+
+  (plain, mixed)
+}
+
+test "line endings never change a report, or the lines that it names" (seed: Int) with scenarios {
+  var rng = random.new(seed)
+  (arguments, text) = each(
+    ("", Text(scenario_text)),
+    ("", "{scenario_text}\nlink desk stage"),
+    ("--log", Text(restart_log)),
+    ("--log", "{studio_log}\n{truck_log}"),
+    ("--log", "{desk_log}\nstop stage 1 5"),
+  )
+
+  (plain, mixed) = with_any_endings(text, edit rng)
+  with_tool(() => {
+    expect run_command(arguments, input: mixed) == run_command(arguments, input: plain)
   })
 }
