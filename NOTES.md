@@ -24,6 +24,7 @@
    another machine.
 9. A log with no crash gives the report and exit code that it did before crashes were accepted, and
    is no slower.
+10. Which of the three line endings I use never changes a report.
 
 ## Other rules
 - In a simulation, a marker's ranges come from what its own machine has heard by the end. News

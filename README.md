@@ -16,7 +16,7 @@ network. With no file, it reads standard input. It exits with 1 for a mistake in
 a bad command line or a file that can't be read, and 3 if output was lost.
 
 A scenario has these lines, in any order. Brackets show what's optional, with its default. A word
-that begins with `#` starts a comment.
+that begins with `#` starts a comment. A line may end with LF, CRLF or a lone CR.
 
     session LENGTH [--interval 1s]
     machine NAME [--rate 48000] [--drift 0] [--start 0s]
@@ -57,7 +57,7 @@ a route whose links have each carried messages both ways. The nodes never see th
     tmp/main --log desk.log booth.log truck.log --without truck
 
 `--log` reads the named files, or else standard input, as one log. Its lines come in any order, and
-saying something twice counts once. Names, rates and comments are as in a scenario.
+saying something twice counts once. Names, rates, comments and line endings are as in a scenario.
 
     machine NAME [--rate 48000]
     message FROM RUN SAMPLE TO RUN SAMPLE

@@ -1,6 +1,7 @@
 // Reads the description of a session. Each line is written like a command, in any order.
 import cli
 import system
+import ./lines { split_lines, words_before_comment }
 import ./machine { Drift, Machine, Rate, Time }
 
 pub type Interval = Time where it > 0s, "must be more than 0s"
@@ -77,8 +78,8 @@ pub fn parse(text: Str) -> Scenario {
 
 fn read_lines(text: Str) -> List<Line> {
   var lines = List<Line>()
-  for index, line in text.trim_prefix("\u{feff}").lines() {
-    words = words_before_comment(line)
+  for index, line in split_lines(text.trim_prefix("\u{feff}")) {
+    words = words_before_comment(line.utf8() else panic("no line ends inside a character"))
     if words.is_empty() { continue }
     statement = cli.parse<Statement>("scenario", words) catch e {
       fail Mistake { line: index + 1, message: "{e}" }
@@ -88,12 +89,6 @@ fn read_lines(text: Str) -> List<Line> {
   }
 
   lines
-}
-
-pub fn words_before_comment(line: Str) -> List<Str> {
-  var words = line.words().list()
-  if words.find_where(word => word.starts_with("#")) is some(comment) { words.truncate(comment) }
-  words
 }
 
 fn Scenario.apply(edit self, statement: Statement) {

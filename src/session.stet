@@ -1,9 +1,10 @@
 // Reads the logs of a real session. Each line is written like a command, in any order.
 import cli
 import ./counters { Counter, Reading, Trip }
+import ./lines { split_lines, words_before_comment }
 import ./machine { Rate }
 import ./placement { Count }
-import ./scenario { Name, words_before_comment }
+import ./scenario { Name }
 
 pub data LogFile { name: Text, bytes: List<u8> }
 
@@ -90,7 +91,7 @@ fn read_lines(files: [LogFile]) -> List<Line> {
   var lines = List<Line>()
   for index, file in files {
     var source = Source { file: index, line: 0 }
-    for bytes in file.bytes.split('\n') {
+    for bytes in split_lines(file.bytes) {
       source.line += 1
       text = bytes.utf8() else refuse(source, "this isn't UTF-8 text")
       words = words_before_comment(text.trim_prefix("\u{feff}"))
