@@ -142,13 +142,13 @@ const two_logs_report = """
 
 test "--log reads its files, or standard input, as one log" with scenarios {
   with_tool(() => {
-    write_file("desk.log", desk_log)
-    write_file("booth.log", booth_log)
+    write_file("desk.log", "{desk_log}\n")
+    write_file("booth.log", "{booth_log}\n")
     expected = CommandResult { stdout: "{two_logs_report}\n" }
     expect run_command(each("--log desk.log booth.log", "booth.log desk.log booth.log --log"))
       == expected
-    expect run_command("--log", input: "{desk_log}\n{booth_log}") == expected
-    expect run_command("--log - desk.log -", input: booth_log) == expected
+    expect run_command("--log", input: "{desk_log}\n{booth_log}\n") == expected
+    expect run_command("--log - desk.log -", input: "{booth_log}\n") == expected
     expect run_command("--log") == CommandResult {}
   })
 }
@@ -218,7 +218,7 @@ const restart_report = """
 
 test "a log may have restarts, repeats and machines that nothing reaches" with scenarios {
   with_tool(() => {
-    expect run_command("--log", input: restart_log)
+    expect run_command("--log", input: "{restart_log}\n")
       == CommandResult { stdout: "{restart_report}\n" }
   })
 }
@@ -258,7 +258,7 @@ const overlap_report = """
 
 test "a marker that's surely in two runs is contradicted, and exits with 4" with scenarios {
   with_tool(() => {
-    expect run_command("--log", input: overlap_log) == CommandResult {
+    expect run_command("--log", input: "{overlap_log}\n") == CommandResult {
       exit_code: 4,
       stdout: "{overlap_report}\n",
       stderr: "lineup: marker overlap, placed on desk in run 1 at sample 850000: "
@@ -278,10 +278,10 @@ const night_log = """
 test "a mistake in a log exits with 1, and one in the command with 2" with scenarios {
   with_tool(() => {
     skipping_log = night_log.replace("booth 2", "booth 3")
-    write_file("night.log", skipping_log)
+    write_file("night.log", "{skipping_log}\n")
     mistake = "line 4: booth has a run 3, but no line names its run 2"
     expect run_command("--log night.log") == failure(1, "night.log {mistake}")
-    expect run_command(each("--log", "--log -"), input: skipping_log)
+    expect run_command(each("--log", "--log -"), input: "{skipping_log}\n")
       == failure(1, "standard input {mistake}")
     expect run_command("--log night.log x") == failure(2, "\"x\": no such file or folder")
     for arguments in ["--log --until 5s", "--log --seed 1", "session.txt session.txt"] {
@@ -350,15 +350,15 @@ const truck_complaint = "lineup: {misfit}, as these can't all be true: "
 test "a clock that wanders is blamed by its lines, and silences the markers that reach it"
     with scenarios {
   with_tool(() => {
-    write_file("studio.log", studio_log)
-    write_file("truck.log", truck_log)
+    write_file("studio.log", "{studio_log}\n")
+    write_file("truck.log", "{truck_log}\n")
     expect run_command("--log studio.log truck.log") == CommandResult {
       exit_code: 4,
       stdout: "{truck_report}\n",
       stderr: "{truck_complaint}lineup: marker verse, placed on booth in run 1 at sample 500000: {misfit}\n",
     }
 
-    no_markers = run_command("--log truck.log -", input: "machine desk")
+    no_markers = run_command("--log truck.log -", input: "machine desk\n")
     expect no_markers.exit_code == 4 and no_markers.stderr == truck_complaint
   })
 }
@@ -388,8 +388,8 @@ const truckless_report = """
 
 test "--without keeps one bad clock from silencing the rest" with scenarios {
   with_tool(() => {
-    write_file("studio.log", studio_log)
-    write_file("truck.log", truck_log)
+    write_file("studio.log", "{studio_log}\n")
+    write_file("truck.log", "{truck_log}\n")
     expect run_command("--log studio.log truck.log --without truck")
       == CommandResult { stdout: "{truckless_report}\n" }
   })
@@ -416,16 +416,16 @@ const ignored_report = """
 
 test "a machine that's left out keeps its runs and markers, and is still checked" with scenarios {
   with_tool(() => {
-    expect run_command("--log --without a --without c --without a", input: ignored_log)
+    expect run_command("--log --without a --without c --without a", input: "{ignored_log}\n")
       == CommandResult { stdout: "{ignored_report}\n" }
-    expect run_command("--log --without a", input: "{ignored_log}\nmessage a 1 51 b 1 0")
+    expect run_command("--log --without a", input: "{ignored_log}\nmessage a 1 51 b 1 0\n")
       == failure(1, "standard input line 8: sample 51 is past the stop of run 1 of a, at 50")
   })
 }
 
 test "--without needs --log, and a machine that's in the log" with scenarios {
   with_tool(() => {
-    expect run_command("--log --without d", input: ignored_log)
+    expect run_command("--log --without d", input: "{ignored_log}\n")
       == failure(2, "--without: there's no machine d")
     result = run_command("session.txt --without desk")
     expect result.exit_code == 2 and result.stderr.contains("--without needs --log")
@@ -474,7 +474,7 @@ const loop_report = """
 
 test "a loop that disagrees by a few samples is reported, however wide the range" with scenarios {
   with_tool(() => {
-    expect run_command("--log", input: loop_log) == CommandResult {
+    expect run_command("--log", input: "{loop_log}\n") == CommandResult {
       exit_code: 4,
       stdout: "{loop_report}\n",
       stderr: "lineup: marker slate, placed on van in run 1 at sample 5000000000: "
@@ -498,7 +498,7 @@ const night_report = """
 
 test "a missing stop is a crash, and not a mistake" with scenarios {
   with_tool(() => {
-    write_file("night.log", night_log)
+    write_file("night.log", "{night_log}\n")
     expect run_command("--log night.log") == CommandResult { stdout: "{night_report}\n" }
   })
 }
@@ -542,8 +542,8 @@ const crash_report = """
 
 test "markers are placed before and after a crash" with scenarios {
   with_tool(() => {
-    write_file("desk.log", crash_desk_log)
-    write_file("booth.log", crash_booth_log)
+    write_file("desk.log", "{crash_desk_log}\n")
+    write_file("booth.log", "{crash_booth_log}\n")
     expect run_command(each("--log desk.log booth.log", "--log booth.log desk.log booth.log"))
       == CommandResult { stdout: "{crash_report}\n" }
   })
@@ -583,7 +583,8 @@ const cough_report = """
 
 test "a marker shows how far a crashed run got" with scenarios {
   with_tool(() => {
-    expect run_command("--log", input: cough_log) == CommandResult { stdout: "{cough_report}\n" }
+    expect run_command("--log", input: "{cough_log}\n")
+      == CommandResult { stdout: "{cough_report}\n" }
   })
 }
 
@@ -634,7 +635,8 @@ const mixed_report = """
 
 test "a machine may stop once and crash once" with scenarios {
   with_tool(() => {
-    expect run_command("--log", input: mixed_log) == CommandResult { stdout: "{mixed_report}\n" }
+    expect run_command("--log", input: "{mixed_log}\n")
+      == CommandResult { stdout: "{mixed_report}\n" }
   })
 }
 
@@ -642,7 +644,7 @@ test "a marker that's surely both before a crash and in a later run is contradic
     with scenarios {
   with_tool(() => {
     log = overlap_log.replace("stop booth 1 1000000\n", "")
-    expect run_command("--log", input: log) == CommandResult {
+    expect run_command("--log", input: "{log}\n") == CommandResult {
       exit_code: 4,
       stdout: "{overlap_report}\n",
       stderr: "lineup: marker overlap, placed on desk in run 1 at sample 850000: "
@@ -679,8 +681,8 @@ const chorus_report = """
 
 test "a message that --without ignores doesn't show how far a crashed run got" with scenarios {
   with_tool(() => {
-    write_file("studio.log", "{power_cut_log}\nmarker chorus desk 1 2000000")
-    write_file("truck.log", "machine truck\nmessage booth 1 9000000 truck 1 900020")
+    write_file("studio.log", "{power_cut_log}\nmarker chorus desk 1 2000000\n")
+    write_file("truck.log", "machine truck\nmessage booth 1 9000000 truck 1 900020\n")
     expect run_command("--log studio.log truck.log --without truck")
       == CommandResult { stdout: "{chorus_report}\n" }
     expect run_command("--log studio.log truck.log").exit_code == 4
@@ -690,7 +692,7 @@ test "a message that --without ignores doesn't show how far a crashed run got" w
 test "a message that --without ignores still names a crashed run" with scenarios {
   with_tool(() => {
     log = ignored_log.replace("stop a 1 50", "message a 1 50 b 1 0")
-    expect run_command("--log --without a --without c", input: log)
+    expect run_command("--log --without a --without c", input: "{log}\n")
       == CommandResult { stdout: "{ignored_report}\n" }
   })
 }
@@ -704,7 +706,7 @@ const tail_rows = """
 
 test "a marker past a crashed run's highest sample keeps its whole range" with scenarios {
   with_tool(() => {
-    result = run_command("--log", input: "{power_cut_log}\nmarker tail desk 1 1200000")
+    result = run_command("--log", input: "{power_cut_log}\nmarker tail desk 1 1200000\n")
     expect result.exit_code == 0 and result.stderr == ""
     expect result.stdout.split_text("\n\n").last() == "{tail_rows}\n"
   })
@@ -729,7 +731,7 @@ test "a skipped run is a mistake, however high the next one is" with scenarios {
       ),
       (Text("marker late booth 99999999999999 5"), 99_999_999_999_999),
     )
-    write_file("night.log", "{first_run_log}\n{lines}")
+    write_file("night.log", "{first_run_log}\n{lines}\n")
     expect run_command("--log night.log")
       == failure(1, "night.log line 7: booth has a run {run}, but no line names its run 2")
   })
