@@ -873,3 +873,35 @@ test "line endings never change a report, or the lines that it names" (seed: Int
     expect run_command(arguments, input: mixed) == run_command(arguments, input: plain)
   })
 }
+
+const cut_report = """
+  Clocks
+  from   run  to    run  drift (ppm)         offset (samples)
+  booth    1  desk    1  -27.500 to +27.501  -14 to 14
+
+  Marker outro, placed on booth in run 1 at sample 9500
+  machine  run  first  last  width
+  booth      1   9500  9500      1
+  desk       1   9486  9514     29
+
+  Marker intro, placed on booth in run 1 at sample 500000
+  machine  run   first    last  width
+  booth      1  500000  500000      1
+  desk       1  499989  500011     23
+  """
+
+fn cut_warning(place: Str) -> Text {
+  "lineup: {place}: warning: this last line has no line ending, so it may be cut short\n"
+}
+
+test "a last line that may be cut short is used, with a warning" with scenarios {
+  with_tool(() => {
+    write_file("desk.log", "{first_run_log}\n")
+    write_file(
+      "booth.log",
+      "# The booth's markers\nmarker intro booth 1 500000\nmarker outro booth 1 9500",
+    )
+    expect run_command("--log desk.log booth.log")
+      == CommandResult { stdout: "{cut_report}\n", stderr: cut_warning("booth.log line 3") }
+  })
+}
