@@ -905,3 +905,37 @@ test "a last line that may be cut short is used, with a warning" with scenarios 
       == CommandResult { stdout: "{cut_report}\n", stderr: cut_warning("booth.log line 3") }
   })
 }
+
+// Each line is in three parts: all that's before any statement, the rest of it, and its ending.
+const lines_to_cut: List<(Text, Text, Text)> = [
+  ("", "machine a", "\r\n"),
+  (" \t", "", "\n"),
+  (" # é", "", "\r"),
+  (" ", "marker é a 1 95 # x", "\r"),
+]
+
+test "wherever a log is cut, a statement that's left unended is warned of, and nothing else changes"
+    with scenarios {
+  with_tool(() => {
+    (arguments, name) = each(("--log", "standard input"), ("--log - cut.log", "cut.log"))
+    var done = List<u8>()
+    for index, (before, statement, ending) in lines_to_cut {
+      line = concat([before, statement, ending])
+      for size in 0..=line.size {
+        is_cut = before.size < size <= before.size + statement.size
+        warning: Text = if is_cut { cut_warning("{name} line {index + 1}") } else { "" }
+        ended = run_on(arguments, concat([done, line[..size], "\n"]))
+        expect run_on(arguments, concat([done, line[..size]]))
+          == CommandResult { ..ended, stderr: warning + ended.stderr }
+      }
+
+      done.extend(line)
+    }
+  })
+}
+
+// Gives the log to standard input, unless the command names cut.log.
+fn run_on(arguments: Str, log: [u8]) -> CommandResult {
+  write_file("cut.log", log)
+  run_command(arguments, input: if arguments.contains("cut.log") { "" } else { log.utf8_lossy() })
+}
