@@ -67,6 +67,8 @@
   surely before another run's end only if its whole range is below the stop's sample, or a crashed
   run's highest. Its own machine's other runs can contradict it like any other's.
 - A marker that's contradicted still counts toward its crashed run's highest sample.
+- The warning that a log's last line may be cut short comes before any other message, and is given
+  even if the log is then refused. A scenario gets no such warning.
 - A mistake in a log is reported before an unknown name in `--without`, and lost output exits with 3
   even if there's a contradiction.
 

@@ -118,6 +118,11 @@ restarted 20 times, took 5 s.
 A workstation that crashes or loses power never logs its stop, and you needn't add one. A run that
 has no stop, and isn't its machine's last, crashed. That alone leaves the exit code at 0.
 
+**A crash can cut a log's last line short,** so that a marker at 950000 reads as 9500. If the last
+line of a file or of standard input has no line ending, and isn't blank or just a comment, standard
+error gives its file and line, and warns that it may be cut short. It's still used, and the report
+and the exit code are what they'd be if it had an ending.
+
 **If a machine crashed and never came back, do add a stop.** Its last run is otherwise taken to be
 still recording, and later markers get ranges there with no note.
 

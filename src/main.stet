@@ -6,7 +6,7 @@ import system
 import ./machine { Time }
 import ./report { report }
 import ./scenario { parse }
-import ./session { LogFile, read_session }
+import ./session { LogFile, read_session, unended_lines }
 import ./session_report { report_session }
 import ./simulation { Simulation }
 
@@ -65,6 +65,11 @@ fn run_scenario(options: Options) -> u8 {
 
 fn run_log(options: Options) -> u8 {
   files = read_logs(options.files) catch e { return io.report(2, "lineup: {e}") }
+  for source in unended_lines(files) {
+    warning = "warning: this last line has no line ending, so it may be cut short"
+    _ = complain(0, "{source.describe(files)}: {warning}")
+  }
+
   var session = read_session(files) catch e {
     return complain(1, "{e.source.describe(files)}: {e.message}")
   }

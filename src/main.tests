@@ -939,3 +939,14 @@ fn run_on(arguments: Str, log: [u8]) -> CommandResult {
   write_file("cut.log", log)
   run_command(arguments, input: if arguments.contains("cut.log") { "" } else { log.utf8_lossy() })
 }
+
+test "each file that may be cut short gets its own warning, but a byte-order mark is blank"
+    with scenarios {
+  with_tool(() => {
+    write_file("a.log", "machine a")
+    write_file("b.log", "\u{feff}")
+    expect run_command("--log a.log b.log -", input: "\rmachine c") == CommandResult {
+      stderr: cut_warning("a.log line 1") + cut_warning("standard input line 2"),
+    }
+  })
+}

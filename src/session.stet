@@ -94,7 +94,7 @@ fn read_lines(files: [LogFile]) -> List<Line> {
     for bytes in split_lines(file.bytes) {
       source.line += 1
       text = bytes.utf8() else refuse(source, "this isn't UTF-8 text")
-      words = words_before_comment(text.trim_prefix("\u{feff}"))
+      words = words_of(text)
       if words.is_empty() { continue }
       statement = plain_message(words)
         else (cli.parse<Statement>("log", words) catch e { refuse(source, "{e}") })
@@ -103,6 +103,21 @@ fn read_lines(files: [LogFile]) -> List<Line> {
   }
 
   lines
+}
+
+fn words_of(line: Str) -> List<Str> { words_before_comment(line.trim_prefix("\u{feff}")) }
+
+// The last line of each file that says something and has no line ending. A crash may have cut it.
+pub fn unended_lines(files: [LogFile]) -> List<Source> {
+  var sources = List<Source>()
+  for index, file in files {
+    if file.bytes.ends_with("\n") { continue }
+    lines = split_lines(file.bytes)
+    last = lines[lines.size - 1].utf8_lossy()
+    if not words_of(last).is_empty() { sources.push(Source { file: index, line: lines.size }) }
+  }
+
+  sources
 }
 
 // Nearly every line is a message, and this reads the usual kind several times faster than `cli`.
