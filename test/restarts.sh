@@ -1,0 +1,50 @@
+#!/bin/sh
+# Runs the built program on studios whose machines restart in turn, so that each marker has a great
+# many routes to each run. Each takes a few seconds.
+set -eu
+
+# Writes a true log of eight hours, with 1,000 markers. Its arguments are awk's settings:
+#   n         how many machines there are, in a ring
+#   runs      how many times each one crashes
+#   messages  how many messages they send
+ring() {
+  awk "$@" '
+    function below(limit) { seed = seed * 16807 % 2147483647; return seed % limit }
+    function at(m, time) {
+      time += m * period / n
+      return sprintf("m%d %d %d", m, time / period + 1, time % period * (1 + m * 1e-6))
+    }
+    BEGIN {
+      seed = 1; period = 1382400000 / runs; step = 1382000000 / messages
+      for (m = 0; m < n; m++) print "machine m" m
+      for (i = 0; i < messages; i++) {
+        from = below(n); to = (from + (below(2) ? 1 : n - 1)) % n
+        print "message", at(from, i * step), at(to, i * step + 10 + below(100))
+      }
+      for (i = 0; i < 1000; i++) print "marker k", at(i % n, i * 1382000)
+    }'
+}
+
+# Runs the program, which has to succeed in good time. $1 is its report's checksum, which is from a
+# slow search that took each route as it came.
+expect_report() {
+  expected=$1
+  shift
+  timeout 30 "$PROGRAM" "$@" > report || { echo "$*: exit code $?"; exit 1; }
+  sum=$(cksum < report | cut -d ' ' -f 1)
+  [ "$sum" = "$expected" ] || { echo "$*: expected checksum $expected, but got $sum"; exit 1; }
+}
+
+ring -v n=16 -v runs=50 -v messages=1000000 > crashes
+expect_report 2281319745 --log crashes
+
+awk 'BEGIN {
+  print "session 8h"
+  for (m = 0; m < 16; m++) {
+    print "machine m" m, "--drift", m
+    print "link m" m, "m" (m + 1) % 16, "--jitter 2ms"
+    for (r = 1; r <= 50; r++) print "restart m" m, "--at", r * 576 - m * 36 "s"
+  }
+  for (i = 0; i < 1000; i++) print "marker k --on m" i % 16, "--at", i * 28 "s"
+}' > simulated
+expect_report 1107991512 simulated
