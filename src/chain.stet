@@ -1,6 +1,7 @@
 // Carries a position from fit to fit, to reach counters that are several links away.
 part proofs/chain
 
+import ./agenda { Agenda }
 import ./atlas { Atlas, Pair }
 import ./counters { Counter, Instant, Reading, World, true_spans_overlap, truth_is_carried }
 import ./fit { Fit, Span, knowing_more_never_widens }
@@ -111,16 +112,17 @@ pub fn locate(atlas: Atlas, origin: Reading) -> Spans {
   // A fit is only looked at again if the span that it starts from has narrowed.
   spec fits = atlas.fits.entry_list()
   pairs_from = atlas.pairs_from()
-  var spans = Spans(), stale = Set<Pair>()
+  var spans = Spans(), agenda = Agenda.new(origin.counter)
   var lineage: Lineage? = none, period = patience(atlas), left = period
   spans[origin.counter] = Span { first: origin.sample, last: origin.sample }
-  if pairs_from.get(origin.counter) is some(pairs) { stale.extend(pairs) }
-  while not stale.is_empty() {
-    decreases (total_slack(fits, spans), stale.size)
+  while agenda.next() is some(visit) {
+    decreases (total_slack(fits, spans), agenda.waiting.size)
     invariant period > 0
     invariant confines(spans, origin.counter, Span { first: origin.sample, last: origin.sample })
-    invariant every pair, fit in atlas.fits { stale.has(pair) or is_used_up(pair, fit, spans) }
-    invariant every pair in stale { atlas.fits.has(pair) }
+    invariant every pair, fit in atlas.fits {
+      agenda.waiting.has(pair.from) or is_used_up(pair, fit, spans)
+    }
+
     invariant are_justified(spans, atlas, origin) and is_sound(lineage, atlas, spans)
 
     // A lineage only sees a loop that a limit was already in, so it starts afresh now and then.
@@ -130,27 +132,30 @@ pub fn locate(atlas: Atlas, origin: Reading) -> Spans {
       left = period
     }
 
-    spec slack_before = total_slack(fits, spans)
-    round = replace(edit stale, Set())
-    left -= round.size
-    for pair in round {
-      invariant every other, fit in atlas.fits {
-        _rest.has(other) or stale.has(other) or is_used_up(other, fit, spans)
+    spec (slack_before, waiting_before) = (total_slack(fits, spans), agenda.waiting.size)
+    pairs = pairs_from.get(visit.counter) else continue
+    left -= pairs.size
+    for at, pair in pairs {
+      invariant every other, its_fit in atlas.fits {
+        pairs[at..].has(other)
+          or agenda.waiting.has(other.from)
+          or is_used_up(other, its_fit, spans)
       }
 
-      invariant every other in stale { atlas.fits.has(other) }
       invariant are_justified(spans, atlas, origin) and is_sound(lineage, atlas, spans)
-      invariant total_slack(fits, spans) + min(stale.size, 1) <= slack_before
+      invariant total_slack(fits, spans) < slack_before
+        or (total_slack(fits, spans) == slack_before and agenda.waiting.size == waiting_before)
 
       spec before = spans
-      match carry(edit spans, pair, atlas.fits[pair]) {
+      fit = atlas.fits[pair]
+      match carry(edit spans, pair, fit) {
         :unchanged => {}
         :narrowed(wider) => {
           if edit lineage is some(watch) and watch.closes_loop(pair, wider, spans) {
             fail Contradiction.circuit(pair.to)
           }
 
-          if pairs_from.get(pair.to) is some(onward) { stale.extend(onward) }
+          agenda.add(visit.onward(fit, pair.to, spans[pair.to]))
         }
         :contradicted(why) => fail why
       }

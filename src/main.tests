@@ -478,7 +478,7 @@ test "a loop that disagrees by a few samples is reported, however wide the range
       exit_code: 4,
       stdout: "{loop_report}\n",
       stderr: "lineup: marker slate, placed on van in run 1 at sample 5000000000: "
-        + "a loop of links through run 1 of booth disagrees\n",
+        + "a loop of links through run 1 of stage disagrees\n",
     }
   })
 }
