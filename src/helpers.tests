@@ -52,3 +52,18 @@ pub fn random_scenario(edit rng: Rng) -> Text {
 }
 
 fn pick(edit rng: Rng, choices: [Str]) -> Text { choices[rng.below(choices.size)] }
+
+// Two readings of a counter, at the same two instants as every other's.
+pub data Stretch { counter: Counter, start: Sample, end: Sample }
+
+// Messages that keep `to` from being ahead of the line through these readings, or over `slack`
+// samples ahead. With the same in the other direction and no slack, they leave only that line.
+pub fn bound(edit atlas: Atlas, from: Stretch, to: Stretch, slack: Int = 0) {
+  _ = atlas.learn(trip(from.counter, from.start, to.counter, to.start + slack - 1))
+  _ = atlas.learn(trip(from.counter, from.end, to.counter, to.end + slack - 1))
+}
+
+pub fn tie(edit atlas: Atlas, a: Stretch, b: Stretch, slack: Int = 0) {
+  bound(edit atlas, a, b, slack)
+  bound(edit atlas, b, a, slack)
+}

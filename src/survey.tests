@@ -1,6 +1,7 @@
+import random { Rng }
 import ./atlas { Pair }
 import ./fit { Sample, Span }
-import ./helpers { link, trip }
+import ./helpers { Stretch, bound, link, tie, trip }
 import ./placement { Candidate }
 
 const desk = Counter { machine: 0, run: 1 }
@@ -65,4 +66,45 @@ test "a marker between a crashed run's highest sample and the next run may be in
   candidate = Candidate { run: 1, span: Span { first: 31_989, last: 32_011 } }
   expect find_with_crash(studio(35_000), 32_000)
     == :placed([place_exactly(1, 32_000), Placement { candidates: [candidate], is_certain: false }])
+}
+
+// Counters that drift apart, and in some studios count at very different rates.
+fn random_stretches(count: Int, edit rng: Rng) -> List<Stretch> {
+  rates: List<Int> = if rng.below(2) == 0 { [48_000] } else { [1, 44_100, 192_000, 10_000_000] }
+  List.filled_by(count, machine => {
+    start = rng.below(1000)
+    length = rates[rng.below(rates.size)] * 100_000 + rng.below(10_000)
+    Stretch { counter: Counter { machine, run: 1 }, start, end: start + length }
+  })
+}
+
+// Surveys a marker in or near a ring, which takes every position of one counter back to exactly
+// `gap` samples from where it set out.
+fn survey_ring(seed: Int, gap: Int) -> Finding {
+  var rng = random.new(seed), atlas = Atlas.new()
+  stretches = random_stretches(rng.between(4, 60), edit rng)
+  (van, ring) = (stretches[0], stretches[1..])
+  for at in 1..ring.size { tie(edit atlas, ring[at - 1], ring[at]) }
+
+  // The last link may only work in the direction that shows the gap.
+  last = ring[ring.size - 1]
+  shifted = Stretch { ..ring[0], start: ring[0].start + gap, end: ring[0].end + gap }
+  is_one_way = rng.below(4) == 0
+  if gap <= 0 or not is_one_way { bound(edit atlas, last, shifted) }
+  if gap >= 0 or not is_one_way { bound(edit atlas, shifted, last) }
+
+  // A shortcut makes more loops, and the van makes the marker's range wide.
+  if ring.size > 3 { tie(edit atlas, ring[0], ring[2], slack: rng.between(1, 5)) }
+  tie(edit atlas, van, ring[rng.below(ring.size)], slack: [0, 3, 1000, 10_000_000][rng.below(4)])
+
+  own = if rng.below(2) == 0 { van } else { ring[rng.below(ring.size)] }
+  quarter = (own.end - own.start) / 4
+  origin = Reading { counter: own.counter, sample: rng.between(quarter, 3 * quarter) }
+  studio = stretches.map(_ => Workstation { name: "m", rate: 48_000, stops: [none] })
+  survey(studio, Crashes(), atlas, origin)
+}
+
+test "no loop can hide two samples, whatever its length, its speeds and the range" (seed: Int) {
+  expect survey_ring(seed, gap: 0) is :placed(_)
+  expect survey_ring(seed, gap: each(-2, 2, 7)) is :contradicted(:links(_))
 }
