@@ -6,7 +6,8 @@
 part proofs/fit
 
 import ./ceilings {
-  Hull, Line, first_touched, is_exceeded, is_redundant, lowest, slopes_under, through,
+  Fine, Hull, Line, first_touched, is_exceeded, is_exceeded_finely, parts, is_redundant, lowest,
+  slopes_under, through,
 }
 import ./slopes { Point, Ratio, Slope, Slopes, lift }
 
@@ -230,6 +231,31 @@ pub fn Fit.translate(self, span: Span) -> Span? {
   last = (try @ceilings.highest(slopes, span.last + 1)) - 1
   proof answer_is_tight(self, slopes, span, first, last)
   Span { first: try Sample.of(first), last: try Sample.of(last) }
+}
+
+// The earliest that y could be once x has reached `position`. Both are in parts of a sample. It
+// only takes messages from y to x, and is none if there are none, or the messages contradict each
+// other.
+pub fn Fit.earliest(self, position: Fine) -> i128? {
+  claim never panics
+
+  // It's no earlier than the lines force it to be, and no later.
+  claim every y: Fine {
+    if @slopes is not none {
+      (result is some(found) and y <= found) == @forces(position, y)
+    }
+  } by {
+    if @slopes is some(slopes) { earliest_is_tight(self, slopes, position, y) }
+  }
+
+  -(try @floors.highest_finely(try @slopes, -position))
+}
+
+// Whether every line that's still possible is at least `y` at `x`, in parts of a sample.
+pub spec fn Fit.forces(self, x: Int, y: Int) -> Bool {
+  every line: Line {
+    if @allows(line) { is_at_least(line.finely(), x, y) }
+  }
 }
 
 pub spec fn Fit.covers(self, from: Span, to: Span) -> Bool {

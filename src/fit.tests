@@ -49,6 +49,12 @@ test "a position too far off to count is unknown" {
   expect fit.translate(only(each(1 << 48, -(1 << 48)))) is none
 }
 
+test "a position in parts of a sample doesn't overflow, however far off it is" {
+  var fit = Fit.new()
+  round_trip(edit fit, 0)
+  expect fit.earliest(-(1 << 110)) is some(found) and found < -(1 << 110)
+}
+
 test "a long quiet take keeps only a few points" {
   var fit = Fit.new()
   for second in 0..5000 { round_trip(edit fit, second * 48_000) }
@@ -93,6 +99,16 @@ fn model_translation(limits: [Limit], span: Span) -> Span? {
   }
 }
 
+fn model_earliest(limits: [Limit], position: Fine) -> i128? {
+  if limits.all(limit => limit.is_ceiling) { return none }
+  model_lines(limits)
+    .map(line => {
+      rise = (position - i128(line.x) * parts) * line.rise
+      i128(line.y) * parts + rise.floor_div(line.run)
+    })
+    .min()
+}
+
 // A delay that's below zero makes contradictions likely.
 type Delay = Int where -2 <= it <= 12
 data Message { is_outbound: Bool, sent: u8, delay: Delay }
@@ -100,6 +116,7 @@ type Messages = List<Message> where it.size <= 24
 
 test "a fit agrees with a search of every line" (messages: Messages, first: i16, extra: u8) {
   span = Span { first, last: Int(first) + extra }
+  position = i128(first) * parts + parts / 255 * Int(extra)
   var fit = Fit.new(), limits = List<Limit>()
   var outbound = List<Point>(), inbound = List<Point>()
   for message in messages {
@@ -118,6 +135,7 @@ test "a fit agrees with a search of every line" (messages: Messages, first: i16,
 
     expect fit.is_contradicted() == model_lines(limits).is_empty()
     expect fit.translate(span) == model_translation(limits, span)
+    expect fit.earliest(position) == model_earliest(limits, position)
 
     at_once = Fit.of(outbound, inbound)
     expect at_once.is_contradicted() == fit.is_contradicted()

@@ -67,21 +67,25 @@ spec fn nearest_touching(points: [Point], at: Int, slope: Ratio) -> Ratio {
   }
 }
 
-// Any line under the bowl can be turned to touch the turning point, and be no lower at `x`.
+// Any line under the bowl can be turned to touch the turning point, and be no lower from `x` to
+// `x + 1`.
 proof fn turning_raises(
   points: [Point],
   slopes: Slopes,
   x: Coordinate,
   at: Int,
   line: Line,
-  y: Int,
+  fine_x: Int,
+  fine_y: Int,
 ) {
   require is_turning_point(points, slopes, x, at), slopes.has(line.slope)
+  require x * parts <= fine_x <= (x + 1) * parts
 
   spec turned = nearest_touching(points, at, line.slope)
   claim slopes.has(turned) and touches(points, at, turned)
-  claim if line.is_under(points) and through(points[at], turned).is_at_most(x, y) {
-    line.is_at_most(x, y)
+  claim if line.is_under(points)
+      and through(points[at], turned).finely().is_at_most(fine_x, fine_y) {
+    line.finely().is_at_most(fine_x, fine_y)
   }
 
   // A line that's too flat turns about this point, and one that's too steep about the next.
@@ -89,18 +93,22 @@ proof fn turning_raises(
   if at > 0 and not is_at_most(chord(points[at - 1], pivot), slope) {
     compares_with_chord(low, points[at - 1], pivot)
     compares_with_chord(high, pivot, points[at - 1])
-    steeper_is_higher(slope, turned, x - pivot.x, y - pivot.y)
+    steeper_is_higher(slope, turned, fine_x - pivot.x * parts, fine_y - pivot.y * parts)
   } else if at < points.size - 1 and not is_at_most(slope, chord(pivot, points[at + 1])) {
     spec next = points[at + 1]
     compares_with_chord(low, pivot, next)
     compares_with_chord(high, next, pivot)
-    line_is_below(line, next, x, y)
+    line_is_below(line, next, fine_x, fine_y)
   }
 }
 
 proof fn line_is_below(line: Line, pivot: Point, x: Int, y: Int) {
   claim if line.lift <= lift(line.slope, pivot)
-      and line.slope.rise * (x - pivot.x) <= line.slope.run * (y - pivot.y) {
-    line.is_at_most(x, y)
+      and line.slope.rise * (x - pivot.x * parts) <= line.slope.run * (y - pivot.y * parts) {
+    line.finely().is_at_most(x, y)
   }
+}
+
+proof fn whole_samples_agree(line: Line, x: Int, y: Int) {
+  claim line.is_at_most(x, y) == line.finely().is_at_most(x * parts, y * parts)
 }

@@ -39,6 +39,35 @@ proof fn answer_is_tight(fit: Fit, slopes: Slopes, span: Span, first: Int, last:
   }
 }
 
+// A line that rests against the floors is one that the fit allows. With no floors, any line can be
+// lowered.
+proof fn earliest_is_tight(fit: Fit, slopes: Slopes, x: Int, y: Int) {
+  require fit.slopes == slopes
+  claim if fit.floors.points.is_empty() or is_exceeded_finely(fit.floors.points, slopes, -x, -y) {
+    not fit.forces(x, y)
+  }
+
+  prove every slope: Ratio {
+    every pivot in fit.floors.points {
+      if slopes.has(slope) and through(pivot, slope).is_under(fit.floors.points) {
+        fit.allows(turned(through(pivot, slope)))
+      }
+    }
+  }
+
+  some_line_fits(fit, slopes)
+  prove every line: Line {
+    if fit.allows(line) and fit.floors.points.is_empty() { not fit.forces(x, y) }
+  } by {
+    spec lowered = Line {
+      ..line,
+      lift: min(min(line.lift, 0), line.slope.run * y - line.slope.rise * x - 1),
+    }
+
+    prove not is_at_least(lowered.finely(), x, y)
+  }
+}
+
 // The flattest slope has a line that rests against the ceilings, or else against the floors.
 proof fn some_line_fits(fit: Fit, slopes: Slopes) {
   require fit.slopes == slopes
