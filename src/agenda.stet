@@ -11,6 +11,8 @@ import ./fit { Fit, Span }
 // The numbers are rough, and only set the order. Time is in samples of the first counter.
 pub type Visit { pub readonly counter: Counter, speed: F64, duration: F64 }
 
+pub fn Visit.new(counter: Counter) -> Visit { Visit { counter, speed: 1.0, duration: 1.0 } }
+
 // The visit to a counter that this one has a fit to, and whose span is now `span`.
 pub fn Visit.onward(self, fit: Fit, counter: Counter, span: Span) -> Visit {
   claim result.counter == counter
@@ -33,7 +35,7 @@ pub fn Agenda.new(first: Counter) -> Agenda {
   claim every counter: Counter { result.waiting.has(counter) == (counter == first) }
 
   var agenda = Agenda {}
-  agenda.add(Visit { counter: first, speed: 1.0, duration: 1.0 })
+  agenda.add(Visit.new(first))
   agenda
 }
 

@@ -1196,3 +1196,21 @@ test "a loop is contradicted although the marker's own machine isn't on it" with
     expect result.stderr.starts_with("lineup: marker siren,")
   })
 }
+
+const one_way_log = """
+  machine a
+  machine b
+  machine c
+  message a 1 1000 b 1 1000
+  message b 1 1000 c 1 1000
+  message c 1 1000 a 1 500
+  marker x a 1 1000
+  """
+
+test "a ring of one-way links isn't checked" with scenarios {
+  with_tool(() => {
+    result = run_command("--log", input: "{one_way_log}\n")
+    expect result.exit_code == 0 and result.stderr == ""
+    expect result.stdout.lines().count(line => line.ends_with("no exchanges bound it")) == 2
+  })
+}

@@ -6,6 +6,7 @@ import ./chain { Contradiction, Spans, are_true, are_within, chains_never_widen,
 import ./counters { Counter, Instant, Reading, Trip, World }
 import ./crashes { Crashes, find_crashes, has_crashed, is_logged }
 import ./fit { Sample, Span, is_at_least }
+import ./loops { check_loops }
 import ./machine { Position }
 import ./placement {
   Count, Ending, Overlap, Placement, Recording, admits, are_numbered, certainty_has_a_run,
@@ -20,11 +21,14 @@ pub type Finding =
   | contradicted(Conflict)
 
 pub fn survey(machines: [Workstation], crashes: Crashes, atlas: Atlas, origin: Reading) -> Finding {
-  // A marker is placed just when its routes meet no contradiction, and no machine is in two runs.
+  // A marker is placed just when its routes and loops meet no contradiction, and no machine is in
+  // two runs.
   claim (result is :placed(_))
-    == (locate(atlas, origin) returns spans and every index, machine in machines {
-      not is_in_two_runs(machine, index, crashes, origin, spans)
-    })
+    == (locate(atlas, origin) returns spans
+      and check_loops(atlas, spans, origin.counter) succeeds
+      and every index, machine in machines {
+        not is_in_two_runs(machine, index, crashes, origin, spans)
+      })
 
   // A marker is never placed once a later run of its own machine had surely begun.
   claim if result is :placed(_) and locate(atlas, origin) returns spans {
@@ -53,6 +57,7 @@ pub fn survey(machines: [Workstation], crashes: Crashes, atlas: Atlas, origin: R
     return :contradicted(conflict)
   }
 
+  _ = check_loops(atlas, spans, origin.counter) catch why { return :contradicted(:links(why)) }
   :placed(
     List.filled_by(machines.size, index => place_on(machines[index], index, crashes, origin, spans))
   )

@@ -108,3 +108,30 @@ test "no loop can hide two samples, whatever its length, its speeds and the rang
   expect survey_ring(seed, gap: 0) is :placed(_)
   expect survey_ring(seed, gap: each(-2, 2, 7)) is :contradicted(:links(_))
 }
+
+// A ring of drifting machines that's out by `-gap` samples at first and by `gap` at last, and a van
+// whose link to it leaves 1,000 samples of doubt each way.
+fn twisted_ring(gap: Int) -> Atlas {
+  stretches = List.filled_by(9, machine => {
+    Stretch { counter: Counter { machine, run: 1 }, start: 0, end: 1_000_000 + 7 * machine }
+  })
+
+  var atlas = Atlas.new()
+  tie(edit atlas, stretches[0], stretches[1], slack: 1000)
+  for at in 2..9 { tie(edit atlas, stretches[at - 1], stretches[at]) }
+  tie(edit atlas, stretches[8], Stretch {
+    ..stretches[1],
+    start: -gap,
+    end: stretches[1].end + gap,
+  })
+
+  atlas
+}
+
+test "a loop that agrees somewhere in a range leaves it alone, however slowly it would settle" {
+  atlas = twisted_ring(each(-50_000, -500, -5, 5, 500, 50_000))
+  studio = List.filled(9, Workstation { name: "m", rate: 48_000, stops: [none] })
+  origin = Reading { counter: desk, sample: each(499_100, 500_000, 500_900) }
+  :placed(placements) = survey(studio, Crashes(), atlas, origin) else panic("it's contradicted")
+  expect placements[1].candidates[0].span == locate(atlas, origin)[booth]
+}

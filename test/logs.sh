@@ -117,3 +117,30 @@ awk 'BEGIN {
 line_up loop 4
 expect_count report 'exchanges contradict' 16000
 expect_count err 'a loop of links' 1000
+
+# In a ring of 16 drifting machines, one link is $1 samples out. Half of the markers are on the ring,
+# and half on a van that gives them ranges millions wide.
+ring() {
+  awk -v out="$1" 'BEGIN {
+    print "machine van"
+    for (m = 0; m < 16; m++) {
+      print "machine m" m; n = (m + 1) % 16
+      for (i = 0; i < 31250; i++) {
+        time = 1e6 + i * 30000.618
+        x = int(time * (1 + m * 7.3e-6)); y = int(time * (1 + n * 7.3e-6)) + (n == 0 ? out : 0)
+        printf "message m%d 1 %d m%d 1 %d\nmessage m%d 1 %d m%d 1 %d\n", m, x, n, y, n, y, m, x
+      }
+    }
+    for (time = 0; time <= 1e9; time += 1e9) {
+      printf "message m0 1 %d van 1 %d\n", time, time + 1e7
+      printf "message van 1 %d m0 1 %d\n", time + 1e7, time + 2e7
+    }
+    for (i = 0; i < 1000; i++) printf "marker k %s 1 %d\n", i % 2 ? "van" : "m" i % 16, 1e8 + i * 7e5
+  }' > ring
+}
+
+ring 0
+line_up ring 0
+ring 3
+line_up ring 4
+expect_count report 'exchanges contradict' 16000
