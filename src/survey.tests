@@ -78,9 +78,11 @@ fn random_stretches(count: Int, edit rng: Rng) -> List<Stretch> {
   })
 }
 
-// Surveys a marker in or near a ring, which takes every position of one counter back to exactly
-// `gap` samples from where it set out.
-fn survey_ring(seed: Int, gap: Int) -> Finding {
+data RingSurvey { finding: Finding, is_range_in_gap: Bool }
+
+// Surveys a marker in or near a ring, which takes the positions of one counter back to exactly
+// `gap` samples from where they set out.
+fn survey_ring(seed: Int, gap: Int) -> RingSurvey {
   var rng = random.new(seed), atlas = Atlas.new()
   stretches = random_stretches(rng.between(4, 60), edit rng)
   (van, ring) = (stretches[0], stretches[1..])
@@ -101,12 +103,24 @@ fn survey_ring(seed: Int, gap: Int) -> Finding {
   quarter = (own.end - own.start) / 4
   origin = Reading { counter: own.counter, sample: rng.between(quarter, 3 * quarter) }
   studio = stretches.map(_ => Workstation { name: "m", rate: 48_000, stops: [none] })
-  survey(studio, Crashes(), atlas, origin)
+  finding = survey(studio, Crashes(), atlas, origin)
+  spans = locate(atlas, origin) catch _ { return RingSurvey { finding, is_range_in_gap: true } }
+
+  // A very slow van may give no range, or one that goes past all that a one-way link says.
+  is_range_in_gap = spans.get(shifted.counter) is some(span)
+    and (not is_one_way or span.is_within(Span { first: shifted.start, last: shifted.end }))
+  RingSurvey { finding, is_range_in_gap }
 }
 
 test "no loop can hide two samples, whatever its length, its speeds and the range" (seed: Int) {
-  expect survey_ring(seed, gap: 0) is :placed(_)
-  expect survey_ring(seed, gap: each(-2, 2, 7)) is :contradicted(:links(_))
+  expect survey_ring(seed, gap: 0).finding is :placed(_)
+  RingSurvey { finding, is_range_in_gap } = survey_ring(seed, gap: each(-2, 2, 7))
+  if is_range_in_gap { expect finding is :contradicted(:links(_)) }
+}
+
+test "a gap isn't held against a marker that has no range there, or may be beyond it" {
+  expect survey_ring(each(-3, 4_294_836_285), gap: -2)
+    is RingSurvey { finding: :placed(_), is_range_in_gap: false }
 }
 
 // A ring of drifting machines that's out by `-gap` samples at first and by `gap` at last, and a van
