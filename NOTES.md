@@ -1,12 +1,9 @@
 # Notes
 
 ## Open questions
-- **May a marker be in a crashed run, past that run's highest sample?** It may. The ticket says to
-  go by that sample in place of the stop, but the machine can have recorded for long after it last
-  logged anything. Cutting a range off there, or saying "not recording", would break rules 1, 5 and
-  6, and a later message could widen the range again, against rule 2. So the sample only shows that
-  a marker is before the run's end. Past it, the row keeps its whole range, with the note "if this
-  run was recording", until a later run has surely begun. A typed-in stop still cuts it off.
+- **Is a loop checked if only some of its links are one-way?** It is, so long as the marker has a
+  range in each of the loop's runs, since a range with one known end isn't carried. So one one-way
+  link in a ring is checked. Two can leave the machines between them at `?`, and that ring isn't.
 
 ## Rules that must always hold
 1. While clock speeds stay constant, the sample that a workstation was really recording when a
@@ -22,9 +19,10 @@
    session has crashes.
 8. When a marker meets a contradiction I'm told so, and never given a range or "not recording" for
    another machine.
-9. A log with no crash gives the report and exit code that it did before crashes were accepted, and
-   is no slower.
+9. The rules for crashes never change the report or exit code of a log that has none, or slow it.
 10. Which of the three line endings I use never changes a report.
+11. A loop of links can't hide two samples of error across a marker's whole range, however long it
+    is. Checking that never changes a range.
 
 ## Other rules
 - In a simulation, a marker's ranges come from what its own machine has heard by the end. News
@@ -48,7 +46,8 @@
 - Nodes don't recover from a change of speed, which the simulation never makes. If a marker reaches
   a counter whose exchanges contradict each other, or two routes disagree, a node names those
   counters and gives no range at all, since it can't tell which one was unsteady.
-- A loop of links that disagrees by a few samples is reported promptly, however wide the range.
+- A loop of links that disagrees is reported promptly, however wide the range. The complaint names
+  one of its runs, which needn't be at either end of the bad link.
 - A log's report has machines in order of name, by code point. Clocks has a row for each pair of
   runs with a message between them, from the earlier name, sorted by from, to and then their runs.
   Markers are sorted by machine, run, sample and name.
@@ -61,7 +60,7 @@
   received, or 0 if it has none. Messages that `--without` ignores don't count toward that.
 - Every run below a machine's highest must be named by a message, a stop or a marker. A message that
   `--without` ignores still names its runs, and a machine line names none.
-- Only a log's first mistake is reported. A skipped run is blamed on the first line that names a
+- Only one of a log's mistakes is reported. A skipped run is blamed on the first line that names a
   later run, and a second rate or stop on the later line.
 - A marker is surely before the end of its own run, even at that run's stop or highest sample. It's
   surely before another run's end only if its whole range is below the stop's sample, or a crashed
@@ -95,7 +94,7 @@ The owner has confirmed these answers.
   second row that's `?` until the new run has had exchanges. The node could instead remember that
   it had already ruled that run out.
 - **Must all news be passed on at once?** It is, so that ranges are as narrow as they can be. With
-  no drift and no jitter every exchange is news, which makes a large studio some 25 times slower.
+  no drift and no jitter every exchange is news, which makes a large studio many times slower.
   Passing it on less often would cure that, but distant ranges would lag behind.
 - **Must a node cope with faults that the simulation never makes?** It doesn't. It panics on an
   acknowledgment past the end of its log, since ignoring one could hide lost news.
@@ -103,3 +102,19 @@ The owner has confirmed these answers.
   trims a little from the range. If that soon stops, what's left is given, and the loop goes
   unreported. If it goes on, the marker is reported as contradicted, since steady clocks never do
   that and the end may be billions of turns away.
+- **May a marker be in a crashed run, past that run's highest sample?** It may. The machine can have
+  recorded for long after it last logged anything. Cutting a range off there, or saying "not
+  recording", would break rules 1, 5 and 6, and a later message could widen the range again, against
+  rule 2. So the sample only shows that a marker is before the run's end. Past it, the row keeps its
+  whole range, with the note "if this run was recording", until a later run has surely begun. A
+  typed-in stop still cuts it off.
+- **Is a last run with no stop still recording?** It is, and its rows need no note, even past its
+  highest sample. A machine that crashed and never came back needs a stop typed in.
+- **Is a ring of one-way links checked?** It isn't. Its rows are `?` and the exit code is 0, even if
+  a message comes back around it before it left.
+- **May a slip raise a crashed run's highest sample?** It may, as when an extra digit passes for a
+  slow message. Markers may then lose their note or be contradicted, and the complaint needn't name
+  the line.
+- **Which of several mistakes in a log is reported?** Just one, and it needn't be the earliest.
+- **May some sessions take minutes?** Dozens of fully linked machines that restart often may, and so
+  may a simulation whose delays are many intervals long. README.md warns of both.

@@ -100,9 +100,16 @@ When a log can't be true of steady clocks in one of these ways, the whole report
 exit code is 4.
 - No steady speeds fit a pair of runs. Its drift and offset read "contradicted", and standard error
   gives the file and line of at most three messages that can't all be true.
-- A marker reaches either of those runs, or its routes disagree, or it's surely both before one
-  run's end and in or after a later run. It's always before the end of its own run. Every machine
-  but its own then reads "exchanges contradict", and standard error says why.
+- A marker reaches either of those runs, or its routes or a loop of links disagree, or it's surely
+  both before one run's end and in or after a later run. It's always before the end of its own run.
+  Every machine but its own then reads "exchanges contradict", and standard error says why.
+
+**A loop of links can't hide two samples across a marker's whole range.** If every position in that
+range, taken round the loop with no rounding, must come back two samples or more from where it set
+out, the marker is contradicted. That holds however long the loop is, and whether or not the
+marker's own machine is on it. Less than two samples may pass, as may two messages that disagree by
+just one. The marker has to have a range in each of the loop's runs, so a ring of one-way links
+isn't checked.
 
 **A loop of links that disagrees over only part of a marker's range can go unreported.** Each time
 around, it trims a little from the range. If that soon stops, what's left is given as the range.
@@ -110,9 +117,19 @@ around, it trims a little from the range. If that soon stops, what's left is giv
 `--without NAME`, which may be repeated, ignores the messages to and from that machine, so that one
 bad clock needn't silence the rest. A mistake in a log exits with 1, and names its file and line.
 
-A million messages with 1,000 markers took 1 to 2 s and 240 MB, on 2 to 200 machines. The time grows
-with the markers times the linked pairs of runs: 16 machines that were all linked, and each
-restarted 20 times, took 5 s.
+The time grows with the markers times the linked pairs of runs, so **dozens of fully linked machines
+that restart often can take minutes.** These logs each had a million messages and 1,000 markers, and
+took 250 to 320 MB. The times are rough.
+
+| Machines | Links      | Restarts of each | Time  |
+|----------|------------|------------------|-------|
+| 16       | all        | none             | 1 s   |
+| 200      | a ring     | none             | 1 s   |
+| 16       | a ring     | 50               | 2 s   |
+| 16       | all        | 20               | 6 s   |
+| 200      | all        | none             | 26 s  |
+| 32       | all        | 20               | 29 s  |
+| 64       | all        | 20               | 3 min |
 
 ### Crashes
 A workstation that crashes or loses power never logs its stop, and you needn't add one. A run that
@@ -140,16 +157,23 @@ A message can't arrive before it's sent. So each one gives a point that the line
 counters has to pass under or over, and nothing else is assumed about delays or nominal rates. A
 node keeps the few points that matter (src/fit.stet), filed by the runs that they were read in
 (src/atlas.stet), and passes new ones on to its neighbors (src/node.stet, src/logbook.stet). It
-carries a marker along every route, and keeps the overlap (src/chain.stet). src/simulation.stet is
-the network, and src/findings.stet and src/placement.stet match a node's ranges with each machine's
-recordings. A log is read by src/session.stet, and all of its messages go into one atlas, which
-src/survey.stet asks about each marker. src/crashes.stet looks up how far each crashed run got,
-src/lineage.stet catches a loop of links that disagrees, and src/blame.stet picks the lines to name.
+carries a marker along every route, and keeps the overlap (src/chain.stet), in an order that saves
+work (src/agenda.stet). src/simulation.stet is the network, and src/findings.stet and
+src/placement.stet match a node's ranges with each machine's recordings. A log is read by
+src/session.stet and src/lines.stet, and all of its messages go into one atlas, which
+src/survey.stet asks about each marker. src/crashes.stet looks up how far each crashed run got, and
+src/blame.stet picks the lines to name. src/lineage.stet catches a loop of links that keeps
+narrowing a range, and src/loops.stet one whose error is lost in rounding.
 
 Every node learns about every link, so it suits a studio and not hundreds of machines. With some
-drift and 2 ms of jitter, eight hours with 1,000 markers took 7 s for a row of 64 machines, and 8 s
-for 16 that are all linked. One hour for 32 that are all linked took 33 s and 56 MB. With no drift
-and no jitter, every exchange is news to every node, and the row of 64 took three minutes.
+drift and 2 ms of jitter, eight hours with 1,000 markers took 4 s for a row of 64 machines, 7 s for
+16 that are all linked, and 4 s for a ring of 16 that each restart 50 times. One hour for 32 that
+are all linked took 36 s and 50 MB. With no drift and no jitter, every exchange is news to every
+node, and the row of 64 took about four minutes.
+
+**A simulation whose delays are many intervals long can take minutes,** and a lot of memory. Ten
+minutes of 8 fully linked machines, with an interval of 10 ms, a delay of 300 ms and 50 ms of
+jitter, took about three minutes.
 
 ## What's proved
 Every proof is about calls that return. It isn't proved that the program ends, or never panics.
@@ -204,13 +228,13 @@ with no stop must really be still recording.
   routes have no sample in common. It also is if it was placed in one run, or its whole range is
   below that run's stop (or a crashed run's highest sample), and a later run of that machine had
   surely begun.
+- A marker is only placed if there are positions, one in each range that links lead to from its own,
+  that no link between them forces to be later by even 2^-60 of a sample.
 - The messages that are blamed for a contradicted pair can't all be true.
 
 **It isn't proved that every contradiction is caught,** in a log or by a node, and some aren't.
-- Two messages that disagree by just one sample can pass.
-- A range is rounded outward at each link, so a loop can hide about a sample of error for each link.
-
-REVIEWS.md has an example of each.
+"Lining up a real session" gives the limits. A node only has ranges that are rounded outward at each
+link, so there a loop could hide about a sample for each link. No simulation makes such a loop.
 
 ## What's only tested
 - That news reaches every node, despite lost, repeated and reordered messages, and that it stops
@@ -230,8 +254,11 @@ REVIEWS.md has an example of each.
 - That a log's rows are narrow. Rows that were all `?` would meet the proofs about a true log.
 - That at most three messages are blamed, that they're the pair's own, and that their files and
   lines are the right ones.
-- That a loop that disagrees is found promptly, and a million messages are lined up in seconds.
+- That no loop hides two samples. The proof is about each link, and random rings with a known error
+  test the whole way round.
+- That a loop that disagrees is found promptly, and a million messages are lined up in seconds, even
+  for a ring of machines that restart in turn.
 - That a log's report goes by its crashed runs' highest samples. Random logs compare it with the
   report that typed-in stops give.
-- Reading scenarios and logs, refusing a skipped run, `--without`, the command line and the exit
-  codes.
+- Reading scenarios and logs, with any line endings, the warning about a last line, refusing a
+  skipped run, `--without`, the command line and the exit codes.
