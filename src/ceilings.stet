@@ -238,8 +238,6 @@ pub fn Hull.highest(self, slopes: Slopes, x: Coordinate) -> i128? {
     if slopes.has(line.slope) and line.is_under(@points) { line.is_at_most(x, height) }
   } by {
     turning_raises(@points, slopes, x, at, line, x * parts, height * parts)
-    whole_samples_agree(line, x, height)
-    whole_samples_agree(through(@points[at], nearest_touching(@points, at, line.slope)), x, height)
   }
 
   height

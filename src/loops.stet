@@ -12,7 +12,7 @@ import ./ceilings { Fine, parts }
 import ./chain { Contradiction, Spans, are_true }
 import ./counters { Counter, Instant, World }
 import ./fit { Fit, Span, is_at_least }
-import ./slopes { Ratio, is_at_most, order_is_transitive }
+import ./slopes { Ratio, is_at_most }
 
 pub type Positions = Map<Counter, Fine>
 
@@ -132,9 +132,6 @@ fn skip_ahead(atlas: Atlas, spans: Spans, route: [Counter], position: Fine) -> F
   var low = position, high = end(spans[route[0]]), trial = position
   while low < high {
     invariant position <= low <= trial and (low == position or low < end(spans[route[0]]))
-    invariant if is_reached(route[0], position, atlas, spans) {
-      is_reached(route[0], low, atlas, spans)
-    }
 
     if go_around(atlas, spans, route, trial) is some(back) and back > trial {
       proof gain_is_reached(atlas, spans, route[0], trial, back)

@@ -39,6 +39,12 @@ pub fn survey(machines: [Workstation], crashes: Crashes, atlas: Atlas, origin: R
         }
       }
     }
+  } by {
+    if result is :placed(_)
+        and locate(atlas, origin) returns spans
+        and machines.get(origin.counter.machine) is some(own) {
+      prove overlap_on(own, origin.counter.machine, crashes, origin, spans) is none
+    }
   }
 
   // If all that it's given is true, it meets none, and is right about where each machine was.
@@ -139,6 +145,11 @@ fn overlap_on(
   spans: Spans,
 ) -> Overlap? {
   claim (result is not none) == is_in_two_runs(machine, index, crashes, origin, spans)
+  claim every at in 0..machine.stops.size {
+    if result is none and index == origin.counter.machine and 1 <= origin.counter.run <= at {
+      if spans.get(Counter { machine: index, run: at + 1 }) is some(span) { span.first < 0 }
+    }
+  }
 
   var found = recordings(machine, index, crashes, spans)
 

@@ -108,7 +108,3 @@ proof fn line_is_below(line: Line, pivot: Point, x: Int, y: Int) {
     line.finely().is_at_most(x, y)
   }
 }
-
-proof fn whole_samples_agree(line: Line, x: Int, y: Int) {
-  claim line.is_at_most(x, y) == line.finely().is_at_most(x * parts, y * parts)
-}

@@ -48,10 +48,6 @@ proof fn relation_orders_fine_times(world: World, from: Counter, to: Counter, x:
     == is_at_most(fine_time(world, to, y), fine_time(world, from, x))
 }
 
-proof fn later_parts_take_longer(world: World, counter: Counter, a: Int, b: Int) {
-  claim is_at_most(fine_time(world, counter, a), fine_time(world, counter, b)) == (a <= b)
-}
-
 proof fn span_holds_instant(world: World, instant: Instant, counter: Counter, span: Span) {
   require world.is_in(counter, span, instant)
   claim has_reached(world, counter, start(span), instant)
@@ -87,12 +83,6 @@ proof fn advance_is_true(atlas: Atlas, spans: Spans, pair: Pair, x: Fine) {
 proof fn gain_is_reached(atlas: Atlas, spans: Spans, counter: Counter, x: Int, back: Int) {
   require back > x, follows(counter, back, counter, x, atlas, spans)
   claim is_reached(counter, back, atlas, spans)
-
-  prove every world: World {
-    not is_at_most(fine_time(world, counter, back), fine_time(world, counter, x))
-  } by {
-    later_parts_take_longer(world, counter, back, x)
-  }
 }
 
 proof fn reached_is_passed_on(
@@ -114,11 +104,6 @@ proof fn reached_is_passed_on(
         has_reached(world, to, y, instant)
       }
     }
-  } by {
-    order_is_transitive(fine_time(world, to, y), fine_time(world, from, x), Ratio {
-      rise: instant.ticks * parts,
-      run: 1,
-    })
   }
 }
 
@@ -143,8 +128,6 @@ proof fn following_is_transitive(
         is_at_most(fine_time(world, c, z), time)
       }
     }
-  } by {
-    order_is_transitive(fine_time(world, c, z), fine_time(world, b, y), time)
   }
 }
 
@@ -157,19 +140,6 @@ proof fn span_is_partly_reached(atlas: Atlas, spans: Spans, counter: Counter) {
       if could_be(world, instant, atlas, spans) {
         not is_reached(counter, end(spans[counter]), atlas, spans)
       }
-    }
-  }
-
-  prove every world: World {
-    every instant: Instant {
-      if could_be(world, instant, atlas, spans) {
-        has_reached(world, counter, start(spans[counter]), instant)
-          and not has_reached(world, counter, end(spans[counter]), instant)
-      }
-    }
-  } by {
-    if could_be(world, instant, atlas, spans) {
-      span_holds_instant(world, instant, counter, spans[counter])
     }
   }
 }
