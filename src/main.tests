@@ -2,7 +2,7 @@
 // the command line. The command's other tests are in command/, with a file for each subject.
 import random { Rng }
 import server/scenarios { CommandResult, run_command, write_file }
-import ./command/samples { scenario_text }
+import ./command/samples { power_cut_log, scenario_text }
 
 pub fn with_tool(scene: fn()) { scenarios.run(main, autostart: false, scene) }
 
@@ -362,163 +362,6 @@ test "--without needs --log, and a machine that's in the log" with scenarios {
   })
 }
 
-const night_report = """
-  Clocks
-  from   run  to    run  drift (ppm)  offset (samples)
-  booth    1  desk    1  ?            ?
-  booth    2  desk    1  ?            ?
-
-  Marker late, placed on desk in run 1 at sample 2000000
-  machine  run    first     last  width
-  booth      1        ?        ?      ?  no exchanges bound it
-  booth      2        ?        ?      ?  no exchanges bound it
-  desk       1  2000000  2000000      1
-  """
-
-test "a missing stop is a crash, and not a mistake" with scenarios {
-  with_tool(() => {
-    write_file("night.log", "{night_log}\n")
-    expect run_command("--log night.log") == CommandResult { stdout: "{night_report}\n" }
-  })
-}
-
-const crash_desk_log = """
-  machine desk
-  machine booth
-  message booth 1 100010 desk 1 100020
-  message booth 1 900010 desk 1 900020
-  message booth 2 20010 desk 1 1500020
-  message booth 2 1520010 desk 1 3000020
-  marker verse desk 1 500000
-  marker chorus desk 1 2000000
-  """
-
-const crash_booth_log = """
-  machine booth
-  message desk 1 100000 booth 1 100010
-  message desk 1 900000 booth 1 900010
-  # The power failed here
-  message desk 1 1500000 booth 2 20010
-  message desk 1 3000000 booth 2 1520010
-  """
-
-const crash_report = """
-  Clocks
-  from   run  to    run  drift (ppm)         offset (samples)
-  booth    1  desk    1  -27.500 to +27.501  -14 to 14
-  booth    2  desk    1  -14.667 to +14.667  1479988 to 1480012
-
-  Marker verse, placed on desk in run 1 at sample 500000
-  machine  run   first    last  width
-  booth      1  499989  500011     23
-  desk       1  500000  500000      1
-
-  Marker chorus, placed on desk in run 1 at sample 2000000
-  machine  run    first     last  width
-  booth      2   519989   520011     23
-  desk       1  2000000  2000000      1
-  """
-
-test "markers are placed before and after a crash" with scenarios {
-  with_tool(() => {
-    write_file("desk.log", "{crash_desk_log}\n")
-    write_file("booth.log", "{crash_booth_log}\n")
-    expect run_command(each("--log desk.log booth.log", "--log booth.log desk.log booth.log"))
-      == CommandResult { stdout: "{crash_report}\n" }
-  })
-}
-
-const cough_log = """
-  machine desk
-  machine booth
-  marker cough booth 1 990000
-  message desk 1 1500000 booth 2 20010
-  message booth 2 20010 desk 1 1500020
-  message desk 1 3000000 booth 2 1520010
-  message booth 2 1520010 desk 1 3000020
-  message desk 1 100000 booth 1 100010
-  message booth 1 100010 desk 1 100020
-  message desk 1 900000 booth 1 900010
-  message booth 1 900010 desk 1 900020
-  marker bridge desk 1 950000
-  """
-
-const cough_report = """
-  Clocks
-  from   run  to    run  drift (ppm)         offset (samples)
-  booth    1  desk    1  -27.500 to +27.501  -14 to 14
-  booth    2  desk    1  -14.667 to +14.667  1479988 to 1480012
-
-  Marker cough, placed on booth in run 1 at sample 990000
-  machine  run   first    last  width
-  booth      1  990000  990000      1
-  desk       1  989986  990014     29
-
-  Marker bridge, placed on desk in run 1 at sample 950000
-  machine  run   first    last  width
-  booth      1  949987  950013     27
-  desk       1  950000  950000      1
-  """
-
-test "a marker shows how far a crashed run got" with scenarios {
-  with_tool(() => {
-    expect run_command("--log", input: "{cough_log}\n")
-      == CommandResult { stdout: "{cough_report}\n" }
-  })
-}
-
-const mixed_log = """
-  machine desk
-  machine booth
-  message desk 1 100000 booth 1 100010
-  message booth 1 100010 desk 1 100020
-  message desk 1 900000 booth 1 900010
-  message booth 1 900010 desk 1 900020
-  stop booth 1 1000000
-  message desk 1 1500000 booth 2 20010
-  message booth 2 20010 desk 1 1500020
-  message desk 1 3000000 booth 2 1520010
-  message booth 2 1520010 desk 1 3000020
-  message booth 2 1720000 desk 1 3200010
-  message desk 1 4000000 booth 3 10010
-  message booth 3 10010 desk 1 4000020
-  message desk 1 5000000 booth 3 1010010
-  message booth 3 1010010 desk 1 5000020
-  marker gap desk 1 1200000
-  marker solo desk 1 3100000
-  marker outro desk 1 4500000
-  """
-
-const mixed_report = """
-  Clocks
-  from   run  to    run  drift (ppm)         offset (samples)
-  booth    1  desk    1  -27.500 to +27.501  -14 to 14
-  booth    2  desk    1  -14.667 to +12.942  1479988 to 1480012
-  booth    3  desk    1  -22.000 to +22.001  3989988 to 3990012
-
-  Marker gap, placed on desk in run 1 at sample 1200000
-  machine  run    first     last  width
-  booth      -        -        -      -  not recording
-  desk       1  1200000  1200000      1
-
-  Marker solo, placed on desk in run 1 at sample 3100000
-  machine  run    first     last  width
-  booth      2  1619989  1620013     25
-  desk       1  3100000  3100000      1
-
-  Marker outro, placed on desk in run 1 at sample 4500000
-  machine  run    first     last  width
-  booth      3   509989   510011     23
-  desk       1  4500000  4500000      1
-  """
-
-test "a machine may stop once and crash once" with scenarios {
-  with_tool(() => {
-    expect run_command("--log", input: "{mixed_log}\n")
-      == CommandResult { stdout: "{mixed_report}\n" }
-  })
-}
-
 test "a marker that's surely both before a crash and in a later run is contradicted"
     with scenarios {
   with_tool(() => {
@@ -531,19 +374,6 @@ test "a marker that's surely both before a crash and in a later run is contradic
     }
   })
 }
-
-const power_cut_log = """
-  machine desk
-  machine booth
-  message desk 1 100000 booth 1 100010
-  message booth 1 100010 desk 1 100020
-  message desk 1 900000 booth 1 900010
-  message booth 1 900010 desk 1 900020
-  message desk 1 1500000 booth 2 20010
-  message booth 2 20010 desk 1 1500020
-  message desk 1 3000000 booth 2 1520010
-  message booth 2 1520010 desk 1 3000020
-  """
 
 const chorus_report = """
   Clocks
@@ -573,21 +403,6 @@ test "a message that --without ignores still names a crashed run" with scenarios
     log = ignored_log.replace("stop a 1 50", "message a 1 50 b 1 0")
     expect run_command("--log --without a --without c", input: "{log}\n")
       == CommandResult { stdout: "{ignored_report}\n" }
-  })
-}
-
-const tail_rows = """
-  Marker tail, placed on desk in run 1 at sample 1200000
-  machine  run    first     last  width
-  booth      1  1199980  1200020     41  if this run was recording
-  desk       1  1200000  1200000      1
-  """
-
-test "a marker past a crashed run's highest sample keeps its whole range" with scenarios {
-  with_tool(() => {
-    result = run_command("--log", input: "{power_cut_log}\nmarker tail desk 1 1200000\n")
-    expect result.exit_code == 0 and result.stderr == ""
-    expect result.stdout.split_text("\n\n").last() == "{tail_rows}\n"
   })
 }
 

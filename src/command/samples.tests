@@ -13,3 +13,28 @@ pub const scenario_text = """
   marker verse --on booth --at 12s
   marker glitch --on desk --at 30s
   """
+
+pub const desk_and_booth = """
+  machine desk
+  machine booth
+  """
+
+// Two round trips with the booth's first run, whose counter matches the desk's. Each message takes
+// 10 samples.
+pub const first_run_trips = """
+  message desk 1 100000 booth 1 100010
+  message booth 1 100010 desk 1 100020
+  message desk 1 900000 booth 1 900010
+  message booth 1 900010 desk 1 900020
+  """
+
+// The same for the booth's second run, which began at the desk's 1,480,000.
+pub const second_run_trips = """
+  message desk 1 1500000 booth 2 20010
+  message booth 2 20010 desk 1 1500020
+  message desk 1 3000000 booth 2 1520010
+  message booth 2 1520010 desk 1 3000020
+  """
+
+// With no stop, the booth's first run crashed, and its highest sample is 900,010.
+pub const power_cut_log = "{desk_and_booth}\n{first_run_trips}\n{second_run_trips}"
