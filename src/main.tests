@@ -2,7 +2,7 @@
 // the command line. The command's other tests are in command/, with a file for each subject.
 import random { Rng }
 import server/scenarios { CommandResult, run_command, write_file }
-import ./command/samples { power_cut_log, scenario_text }
+import ./command/samples { power_cut_log, scenario_text, studio_log, truck_log }
 
 pub fn with_tool(scene: fn()) { scenarios.run(main, autostart: false, scene) }
 
@@ -151,50 +151,6 @@ test "a log may have restarts, repeats and machines that nothing reaches" with s
   })
 }
 
-const overlap_log = """
-  machine desk
-  machine booth
-  message desk 1 100000 booth 1 100010
-  message booth 1 100010 desk 1 100020
-  message desk 1 900000 booth 1 900010
-  message booth 1 900010 desk 1 900020
-  stop booth 1 1000000
-  message desk 1 1500000 booth 2 700010
-  message booth 2 700010 desk 1 1500020
-  message desk 1 3000000 booth 2 2200010
-  message booth 2 2200010 desk 1 3000020
-  marker intro desk 1 500000
-  marker overlap desk 1 850000
-  """
-
-const overlap_report = """
-  Clocks
-  from   run  to    run  drift (ppm)         offset (samples)
-  booth    1  desk    1  -27.500 to +27.501  -14 to 14
-  booth    2  desk    1  -14.667 to +14.667  799978 to 800022
-
-  Marker intro, placed on desk in run 1 at sample 500000
-  machine  run   first    last  width
-  booth      1  499989  500011     23
-  desk       1  500000  500000      1
-
-  Marker overlap, placed on desk in run 1 at sample 850000
-  machine  run   first    last  width
-  booth      -       ?       ?      ?  exchanges contradict
-  desk       1  850000  850000      1
-  """
-
-test "a marker that's surely in two runs is contradicted, and exits with 4" with scenarios {
-  with_tool(() => {
-    expect run_command("--log", input: "{overlap_log}\n") == CommandResult {
-      exit_code: 4,
-      stdout: "{overlap_report}\n",
-      stderr: "lineup: marker overlap, placed on desk in run 1 at sample 850000: "
-        + "it's before the stop of run 1 of booth, and yet in or after its run 2\n",
-    }
-  })
-}
-
 const night_log = """
   machine desk
   machine booth
@@ -217,78 +173,6 @@ test "a mistake in a log exits with 1, and one in the command with 2" with scena
       result = run_command(arguments, input: "machine desk\nmarker intro desk 1 500000\n")
       expect result.exit_code == 2 and result.stdout == ""
     }
-  })
-}
-
-const studio_log = """
-  machine desk
-  machine booth
-  machine hall
-  machine loft
-  message desk 1 100000 booth 1 100010
-  message booth 1 100010 desk 1 100020
-  message desk 1 900000 booth 1 900010
-  message booth 1 900010 desk 1 900020
-  message hall 1 100000 loft 1 50005
-  message loft 1 50005 hall 1 100010
-  message hall 1 900000 loft 1 850005
-  message loft 1 850005 hall 1 900010
-  marker verse booth 1 500000
-  marker bell hall 1 500000
-  """
-
-const truck_log = """
-  machine truck
-  message desk 1 100000 truck 1 100010
-  message truck 1 100010 desk 1 100020
-  message desk 1 500000 truck 1 500510
-  message truck 1 500510 desk 1 500020
-  message desk 1 900000 truck 1 900010
-  message truck 1 900010 desk 1 900020
-  """
-
-const truck_report = """
-  Clocks
-  from   run  to     run  drift (ppm)         offset (samples)
-  booth    1  desk     1  -27.500 to +27.501  -14 to 14
-  desk     1  truck    1  contradicted        contradicted
-  hall     1  loft     1  -15.000 to +15.001  -50008 to -49992
-
-  Marker verse, placed on booth in run 1 at sample 500000
-  machine  run   first    last  width
-  booth      1  500000  500000      1
-  desk       -       ?       ?      ?  exchanges contradict
-  hall       -       ?       ?      ?  exchanges contradict
-  loft       -       ?       ?      ?  exchanges contradict
-  truck      -       ?       ?      ?  exchanges contradict
-
-  Marker bell, placed on hall in run 1 at sample 500000
-  machine  run   first    last  width
-  booth      1       ?       ?      ?  no exchanges bound it
-  desk       1       ?       ?      ?  no exchanges bound it
-  hall       1  500000  500000      1
-  loft       1  449994  450006     13
-  truck      1       ?       ?      ?  no exchanges bound it
-  """
-
-const misfit = "no steady speeds fit run 1 of desk and run 1 of truck"
-
-const truck_complaint = "lineup: {misfit}, as these can't all be true: "
-  + "truck.log line 2, truck.log line 5, truck.log line 6\n"
-
-test "a clock that wanders is blamed by its lines, and silences the markers that reach it"
-    with scenarios {
-  with_tool(() => {
-    write_file("studio.log", "{studio_log}\n")
-    write_file("truck.log", "{truck_log}\n")
-    expect run_command("--log studio.log truck.log") == CommandResult {
-      exit_code: 4,
-      stdout: "{truck_report}\n",
-      stderr: "{truck_complaint}lineup: marker verse, placed on booth in run 1 at sample 500000: {misfit}\n",
-    }
-
-    no_markers = run_command("--log truck.log -", input: "machine desk\n")
-    expect no_markers.exit_code == 4 and no_markers.stderr == truck_complaint
   })
 }
 
@@ -362,19 +246,6 @@ test "--without needs --log, and a machine that's in the log" with scenarios {
   })
 }
 
-test "a marker that's surely both before a crash and in a later run is contradicted"
-    with scenarios {
-  with_tool(() => {
-    log = overlap_log.replace("stop booth 1 1000000\n", "")
-    expect run_command("--log", input: "{log}\n") == CommandResult {
-      exit_code: 4,
-      stdout: "{overlap_report}\n",
-      stderr: "lineup: marker overlap, placed on desk in run 1 at sample 850000: "
-        + "it's before the crash of run 1 of booth, and yet in or after its run 2\n",
-    }
-  })
-}
-
 const chorus_report = """
   Clocks
   from   run  to    run  drift (ppm)         offset (samples)
@@ -428,64 +299,6 @@ test "a skipped run is a mistake, however high the next one is" with scenarios {
     write_file("night.log", "{first_run_log}\n{lines}\n")
     expect run_command("--log night.log")
       == failure(1, "night.log line 7: booth has a run {run}, but no line names its run 2")
-  })
-}
-
-const slip_report = """
-  Clocks
-  from   run  to    run  drift (ppm)         offset (samples)
-  booth    1  desk    1  -27.500 to +27.501  -14 to 14
-  booth    2  desk    1  -14.667 to +14.667  1479988 to 1480012
-
-  Marker slip, placed on booth in run 1 at sample 2000000
-  machine  run    first     last  width
-  booth      1  2000000  2000000      1
-  desk       -        ?        ?      ?  exchanges contradict
-
-  Marker intro, placed on desk in run 1 at sample 500000
-  machine  run   first    last  width
-  booth      1  499989  500011     23
-  desk       1  500000  500000      1
-  """
-
-test "a marker in a run that was surely over is contradicted, even at its highest sample or stop"
-    with scenarios {
-  with_tool(() => {
-    (stop, end) = each(("", "crash"), ("stop booth 1 2000000\n", "stop"))
-    markers = "marker intro desk 1 500000\nmarker slip booth 1 2000000\n"
-    expect run_command("--log", input: "{power_cut_log}\n{stop}{markers}") == CommandResult {
-      exit_code: 4,
-      stdout: "{slip_report}\n",
-      stderr: "lineup: marker slip, placed on booth in run 1 at sample 2000000: "
-        + "it's before the {end} of run 1 of booth, and yet in or after its run 2\n",
-    }
-  })
-}
-
-const bang_report = """
-  Clocks
-  from   run  to    run  drift (ppm)         offset (samples)
-  booth    1  desk    1  -27.500 to +27.501  -14 to 14
-  booth    2  desk    1  -14.667 to +14.667  1479988 to 1480012
-
-  Marker bang, placed on booth in run 1 at sample 1479990
-  machine  run    first     last  width
-  booth      1  1479990  1479990      1
-  desk       1  1479963  1480017     55
-  """
-
-test "a marker keeps its range if the next run may not have begun" with scenarios {
-  with_tool(() => {
-    expect run_command("--log", input: "{power_cut_log}\nmarker bang booth 1 1479990\n")
-      == CommandResult { stdout: "{bang_report}\n" }
-  })
-}
-
-test "a contradicted marker still shows how far its crashed run got" with scenarios {
-  with_tool(() => {
-    markers = "marker good desk 1 1800000\nmarker slip booth 1 2000000\n"
-    stderr = run_command("--log", input: "{power_cut_log}\n{markers}").stderr
-    expect stderr.contains("marker slip,") and stderr.contains("marker good,")
   })
 }
 

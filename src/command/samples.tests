@@ -38,3 +38,32 @@ pub const second_run_trips = """
 
 // With no stop, the booth's first run crashed, and its highest sample is 900,010.
 pub const power_cut_log = "{desk_and_booth}\n{first_run_trips}\n{second_run_trips}"
+
+// Two pairs of steady machines, with no link between the pairs.
+pub const studio_log = """
+  machine desk
+  machine booth
+  machine hall
+  machine loft
+  message desk 1 100000 booth 1 100010
+  message booth 1 100010 desk 1 100020
+  message desk 1 900000 booth 1 900010
+  message booth 1 900010 desk 1 900020
+  message hall 1 100000 loft 1 50005
+  message loft 1 50005 hall 1 100010
+  message hall 1 900000 loft 1 850005
+  message loft 1 850005 hall 1 900010
+  marker verse booth 1 500000
+  marker bell hall 1 500000
+  """
+
+// The truck's clock wanders. It's 500 samples ahead of the desk's in the middle round trip alone.
+pub const truck_log = """
+  machine truck
+  message desk 1 100000 truck 1 100010
+  message truck 1 100010 desk 1 100020
+  message desk 1 500000 truck 1 500510
+  message truck 1 500510 desk 1 500020
+  message desk 1 900000 truck 1 900010
+  message truck 1 900010 desk 1 900020
+  """
