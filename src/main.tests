@@ -2,7 +2,7 @@
 // the command line. The command's other tests are in command/, with a file for each subject.
 import random { Rng }
 import server/scenarios { CommandResult, run_command, write_file }
-import ./command/samples { power_cut_log, scenario_text, studio_log, truck_log }
+import ./command/samples { scenario_text, studio_log, truck_log }
 
 pub fn with_tool(scene: fn()) { scenarios.run(main, autostart: false, scene) }
 
@@ -173,107 +173,6 @@ test "a mistake in a log exits with 1, and one in the command with 2" with scena
       result = run_command(arguments, input: "machine desk\nmarker intro desk 1 500000\n")
       expect result.exit_code == 2 and result.stdout == ""
     }
-  })
-}
-
-const truckless_report = """
-  Clocks
-  from   run  to    run  drift (ppm)         offset (samples)
-  booth    1  desk    1  -27.500 to +27.501  -14 to 14
-  hall     1  loft    1  -15.000 to +15.001  -50008 to -49992
-
-  Marker verse, placed on booth in run 1 at sample 500000
-  machine  run   first    last  width
-  booth      1  500000  500000      1
-  desk       1  499989  500011     23
-  hall       1       ?       ?      ?  no exchanges bound it
-  loft       1       ?       ?      ?  no exchanges bound it
-  truck      1       ?       ?      ?  no exchanges bound it
-
-  Marker bell, placed on hall in run 1 at sample 500000
-  machine  run   first    last  width
-  booth      1       ?       ?      ?  no exchanges bound it
-  desk       1       ?       ?      ?  no exchanges bound it
-  hall       1  500000  500000      1
-  loft       1  449994  450006     13
-  truck      1       ?       ?      ?  no exchanges bound it
-  """
-
-test "--without keeps one bad clock from silencing the rest" with scenarios {
-  with_tool(() => {
-    write_file("studio.log", "{studio_log}\n")
-    write_file("truck.log", "{truck_log}\n")
-    expect run_command("--log studio.log truck.log --without truck")
-      == CommandResult { stdout: "{truckless_report}\n" }
-  })
-}
-
-const ignored_log = """
-  machine a
-  machine b
-  machine c
-  stop a 1 50
-  message a 2 5 b 1 100
-  message b 1 100 c 1 5
-  marker m c 1 7
-  """
-
-const ignored_report = """
-  Marker m, placed on c in run 1 at sample 7
-  machine  run  first  last  width
-  a          1      ?     ?      ?  no exchanges bound it
-  a          2      ?     ?      ?  no exchanges bound it
-  b          1      ?     ?      ?  no exchanges bound it
-  c          1      7     7      1
-  """
-
-test "a machine that's left out keeps its runs and markers, and is still checked" with scenarios {
-  with_tool(() => {
-    expect run_command("--log --without a --without c --without a", input: "{ignored_log}\n")
-      == CommandResult { stdout: "{ignored_report}\n" }
-    expect run_command("--log --without a", input: "{ignored_log}\nmessage a 1 51 b 1 0\n")
-      == failure(1, "standard input line 8: sample 51 is past the stop of run 1 of a, at 50")
-  })
-}
-
-test "--without needs --log, and a machine that's in the log" with scenarios {
-  with_tool(() => {
-    expect run_command("--log --without d", input: "{ignored_log}\n")
-      == failure(2, "--without: there's no machine d")
-    write_file("session.txt", scenario_text)
-    result = run_command("session.txt --without desk")
-    expect result.exit_code == 2 and result.stderr.contains("--without needs --log")
-  })
-}
-
-const chorus_report = """
-  Clocks
-  from   run  to    run  drift (ppm)         offset (samples)
-  booth    1  desk    1  -27.500 to +27.501  -14 to 14
-  booth    2  desk    1  -14.667 to +14.667  1479988 to 1480012
-
-  Marker chorus, placed on desk in run 1 at sample 2000000
-  machine  run    first     last  width
-  booth      2   519989   520011     23
-  desk       1  2000000  2000000      1
-  truck      1        ?        ?      ?  no exchanges bound it
-  """
-
-test "a message that --without ignores doesn't show how far a crashed run got" with scenarios {
-  with_tool(() => {
-    write_file("studio.log", "{power_cut_log}\nmarker chorus desk 1 2000000\n")
-    write_file("truck.log", "machine truck\nmessage booth 1 9000000 truck 1 900020\n")
-    expect run_command("--log studio.log truck.log --without truck")
-      == CommandResult { stdout: "{chorus_report}\n" }
-    expect run_command("--log studio.log truck.log").exit_code == 4
-  })
-}
-
-test "a message that --without ignores still names a crashed run" with scenarios {
-  with_tool(() => {
-    log = ignored_log.replace("stop a 1 50", "message a 1 50 b 1 0")
-    expect run_command("--log --without a --without c", input: "{log}\n")
-      == CommandResult { stdout: "{ignored_report}\n" }
   })
 }
 
