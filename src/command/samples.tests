@@ -67,3 +67,41 @@ pub const truck_log = """
   message desk 1 900000 truck 1 900010
   message truck 1 900010 desk 1 900020
   """
+
+// One machine's own log, which has only the messages that it received.
+pub const desk_log = """
+  # What the desk heard
+  machine desk
+  machine booth
+  message booth 1 384034 desk 1 480020
+  message booth 1 4704250 desk 1 4800020
+  marker chorus desk 1 2400000
+  """
+
+// Every kind of line, shuffled and with repeats. The booth restarts, and nothing reaches the van.
+pub const restart_log = """
+  marker late desk 1 2000000
+  message stage 1 5980020 desk 1 3000020
+  message booth 2 1520010 desk 1 3000020
+  message desk 1 3000000 booth 2 1520010
+  machine van --rate 44100
+  machine stage --rate 96000
+  message desk 1 100000 booth 1 100010
+  message booth 1 100010 desk 1 100020
+  marker gap stage 1 2380000
+  message desk 1 900000 booth 1 900010
+  message booth 1 900010 desk 1 900020
+  stop booth 1 1000000
+  message desk 1 1500000 booth 2 20010
+  message booth 2 20010 desk 1 1500020
+  machine desk
+  machine booth
+  message desk 1 100000 stage 1 180020
+  message stage 1 180020 desk 1 100020
+  message desk 1 3000000 stage 1 5980020
+  marker edge desk 1 999995
+  marker late desk 1 2000000 # said twice
+  stop booth 1 1000000
+  message desk 1 100000 booth 1 100010
+  marker solo stage 1 980000
+  """
