@@ -163,3 +163,38 @@ test "a machine may stop once and crash once" with scenarios {
     expect result == success(mixed_report)
   })
 }
+
+const three_endings_report = """
+  Clocks
+  from   run  to     run  drift (ppm)         offset (samples)
+  booth    1  desk     1  -27.500 to +27.501  -14 to 14
+  booth    2  desk     1  -14.667 to +14.667  1479988 to 1480012
+  desk     1  stage    1  -27.500 to +27.501  -14 to 14
+  desk     1  truck    1  -27.500 to +27.501  -14 to 14
+
+  Marker tail, placed on desk in run 1 at sample 1200000
+  machine  run    first     last  width
+  booth      1  1199980  1200020     41  if this run was recording
+  desk       1  1200000  1200000      1
+  stage      1  1199980  1200020     41
+  truck      -        -        -      -  not recording
+  """
+
+// The first runs have the same messages, but the booth's crashed and the truck's stopped.
+test "past its last message, a run's row depends on whether it crashed, stopped or went on"
+    with scenarios {
+  with_tool(() => {
+    result = line_up([
+      desk_and_booth,
+      "machine stage",
+      "machine truck",
+      first_run_trips,
+      second_run_trips,
+      first_run_trips.replace("booth", "stage"),
+      first_run_trips.replace("booth", "truck"),
+      "stop truck 1 1000000",
+      "marker tail desk 1 1200000",
+    ])
+    expect result == success(three_endings_report)
+  })
+}

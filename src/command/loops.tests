@@ -1,6 +1,7 @@
 // Loops of links in a log: which are contradicted, and which aren't checked.
 import server/scenarios { CommandResult, run_command }
 import ../main { line_up, success, with_tool }
+import ./samples { desk_and_booth, first_run_trips }
 
 // The booth, desk and stage have perfect links, but the one from the stage to the booth is 10
 // samples out. The van's link is so slow that its marker's ranges are billions of samples wide.
@@ -320,4 +321,71 @@ test "a ring of one-way links isn't checked" with scenarios {
     expect result.exit_code == 0 and result.stderr == ""
     expect result.stdout.lines().count(line => line.ends_with("no exchanges bound it")) == 2
   })
+}
+
+// The link from the stage to the desk is one-way, and its messages arrive 500 samples too early.
+fn ring_of_3(booth_to_stage: Str) -> CommandResult {
+  line_up([
+    desk_and_booth,
+    "machine stage",
+    first_run_trips,
+    booth_to_stage,
+    "message stage 1 100000 desk 1 99500",
+    "message stage 1 900000 desk 1 899500",
+    "marker slate desk 1 500000",
+  ])
+}
+
+const two_way_link = """
+  message booth 1 100000 stage 1 100010
+  message stage 1 100010 booth 1 100020
+  message booth 1 900000 stage 1 900010
+  message stage 1 900010 booth 1 900020
+  """
+
+const checked_report = """
+  Clocks
+  from   run  to     run  drift (ppm)         offset (samples)
+  booth    1  desk     1  -27.500 to +27.501  -14 to 14
+  booth    1  stage    1  -27.500 to +27.501  -14 to 14
+  desk     1  stage    1  ?                   ?
+
+  Marker slate, placed on desk in run 1 at sample 500000
+  machine  run   first    last  width
+  booth      -       ?       ?      ?  exchanges contradict
+  desk       1  500000  500000      1
+  stage      -       ?       ?      ?  exchanges contradict
+  """
+
+test "a loop with a one-way link is checked if the marker has a range in each of its runs"
+    with scenarios {
+  with_tool(() => {
+    result = ring_of_3(two_way_link)
+    expect result.exit_code == 4 and result.stdout == "{checked_report}\n"
+    expect result.stderr.starts_with("lineup: marker slate,")
+  })
+}
+
+const one_way_link = """
+  message booth 1 100000 stage 1 100010
+  message booth 1 900000 stage 1 900010
+  """
+
+const unchecked_report = """
+  Clocks
+  from   run  to     run  drift (ppm)         offset (samples)
+  booth    1  desk     1  -27.500 to +27.501  -14 to 14
+  booth    1  stage    1  ?                   ?
+  desk     1  stage    1  ?                   ?
+
+  Marker slate, placed on desk in run 1 at sample 500000
+  machine  run   first    last  width
+  booth      1  499989  500011     23
+  desk       1  500000  500000      1
+  stage      1       ?       ?      ?  no exchanges bound it
+  """
+
+test "a loop isn't checked if two one-way links leave one of its runs with no range"
+    with scenarios {
+  with_tool(() => { expect ring_of_3(one_way_link) == success(unchecked_report) })
 }

@@ -1,7 +1,7 @@
 // What --without ignores of a machine, and what it keeps.
 import server/scenarios { run_command, write_file }
 import ../main { failure, line_up, success, with_tool, write_log }
-import ./samples { power_cut_log, scenario_text, studio_log, truck_log }
+import ./samples { desk_and_booth, power_cut_log, scenario_text, studio_log, truck_log }
 
 const truckless_report = """
   Clocks
@@ -98,5 +98,13 @@ test "--without needs --log, and a machine that's in the log" with scenarios {
     write_file("session.txt", scenario_text)
     result = run_command("session.txt --without desk")
     expect result.exit_code == 2 and result.stderr.contains("--without needs --log")
+  })
+}
+
+test "a mistake in the log is reported before an unknown name in --without" with scenarios {
+  with_tool(() => {
+    log = [desk_and_booth, "machine stage", "stop desk 1 5", "marker slate desk 1 6"]
+    expect line_up(log, "--without attic")
+      == failure(1, "standard input line 5: sample 6 is past the stop of run 1 of desk, at 5")
   })
 }
