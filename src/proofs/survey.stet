@@ -1,31 +1,23 @@
 part of survey
 
-// Whether the run had ended by that instant.
-spec fn Past.is_over(self, counter: Counter, instant: Instant) -> Bool {
-  @ends.get(counter) is some(end) and end.ticks <= instant.ticks
-}
-
-spec fn Past.has_begun(self, counter: Counter, instant: Instant) -> Bool {
-  is_at_least(@world.motion(counter).line, instant.ticks, 0)
-}
-
 // What a true span says about whether its run had begun or was over.
-spec fn Past.is_told_by(
-  self,
+spec fn is_told_by(
+  past: Past,
   span: Span,
   counter: Counter,
   ending: Ending,
   instant: Instant,
 ) -> Bool {
-  (if @has_begun(counter, instant) { span.last >= 0 } else { span.first < 0 }) and match ending {
-    :still_recording => not @is_over(counter, instant)
-    :stopped(stop) => if @is_over(counter, instant) {
-      span.last >= stop
-    } else {
-      span.first <= stop
+  (if past.has_begun(counter, instant) { span.last >= 0 } else { span.first < 0 })
+    and match ending {
+      :still_recording => not past.is_over(counter, instant)
+      :stopped(stop) => if past.is_over(counter, instant) {
+        span.last >= stop
+      } else {
+        span.first <= stop
+      }
+      :crashed(reached) => if past.is_over(counter, instant) { span.last >= reached }
     }
-    :crashed(reached) => if @is_over(counter, instant) { span.last >= reached }
-  }
 }
 
 proof fn runs_are_told(
@@ -42,7 +34,7 @@ proof fn runs_are_told(
 
   claim every at, recording in found {
     counter = Counter { machine: index, run: at + 1 }
-    if recording.span is some(span) { past.is_told_by(span, counter, recording.ending, instant) }
+    if recording.span is some(span) { is_told_by(past, span, counter, recording.ending, instant) }
   }
 
   // A run only begins once those before it are over.
