@@ -40,14 +40,19 @@ fn Recording.had_surely_not_stopped(self) -> Bool {
 // after the later one.
 pub data Overlap { earlier: Size, later: Size }
 
-pub fn find_overlap(recordings: [Recording]) -> Overlap? {
+// `own_run` is the run that the marker was placed in, if this is its own machine. That run hadn't
+// ended yet, however soon afterward it did.
+pub fn find_overlap(recordings: [Recording], own_run: Size? = none) -> Overlap? {
   claim (result is not none) == any later in 0..recordings.size {
     any earlier in 0..later {
-      recordings[later].had_surely_begun() and recordings[earlier].had_surely_not_stopped()
+      recordings[later].had_surely_begun()
+        and (recordings[earlier].run == own_run or recordings[earlier].had_surely_not_stopped())
     }
   }
 
-  earlier = try recordings.find_where(recording => recording.had_surely_not_stopped())
+  earlier = try recordings.find_where(
+    recording => recording.run == own_run or recording.had_surely_not_stopped()
+  )
   later = try recordings.find_last_where(recording => recording.had_surely_begun())
   if earlier >= later { return none }
   Overlap { earlier: recordings[earlier].run, later: recordings[later].run }

@@ -79,6 +79,12 @@ test "a marker is surely before a crash just if it's below what the run reached"
   expect find_overlap(around_a_crash(between(0, 1000), between(0, 5))) is none
 }
 
+test "a marker is surely before the end of its own run, even past what that run reached" {
+  recordings = around_a_crash(between(2000, 2000), between(0, 5))
+  expect find_overlap(recordings, own_run: 1) == Overlap { earlier: 1, later: 2 }
+  expect find_overlap(recordings, own_run: 2) is none
+}
+
 test "a crashed run may have gone on recording, until a later run has surely begun" {
   span = each(between(990, 1010), between(5000, 5020))
   expect place(around_a_crash(span, between(-30, -10))) == perhaps([(1, span)])

@@ -151,14 +151,8 @@ fn overlap_on(
     }
   }
 
-  var found = recordings(machine, index, crashes, spans)
-
-  // A marker's own run was recording as it was placed, however soon after that it ended.
-  if index == origin.counter.machine and edit found.get(origin.counter.run - 1) is some(own) {
-    own.ending = :still_recording
-  }
-
-  find_overlap(found)
+  own_run: Size? = if index == origin.counter.machine { origin.counter.run } else { none }
+  find_overlap(recordings(machine, index, crashes, spans), own_run)
 }
 
 fn place_on(
