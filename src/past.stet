@@ -1,11 +1,10 @@
 // Describes what really happened in a logged session, for claims to compare a survey with. It says
 // what the proofs assume of a true log, and what it means for a marker's rows to be right.
 import ./counters { Counter, Instant, Reading, Trip, World }
-import ./crashes { Crashes, has_crashed, is_logged }
 import ./fit { Sample, is_at_least }
 import ./machine { Position }
 import ./placement { Placement, place_exactly }
-import ./session { Marker, Workstation }
+import ./workstation { Marker, Workstation, ending_of, is_logged }
 
 // What really happened: how each counter moved, and when each run that's over ended.
 pub spec data Past { world: World, ends: SpecMap<Counter, Instant> }
@@ -19,41 +18,33 @@ pub spec fn Past.has_begun(self, counter: Counter, instant: Instant) -> Bool {
   is_at_least(@world.motion(counter).line, instant.ticks, 0)
 }
 
-// Whether each stop is a true reading, each other run but the last crashed at some time after it
-// began, and no run began before an earlier one's end.
-spec fn Past.has_stops(self, machine: Workstation, index: Size) -> Bool {
-  every at, stop in machine.stops {
-    counter = Counter { machine: index, run: at + 1 }
-    if stop is none and at == machine.stops.size - 1 {
-      @ends.get(counter) is none
-    } else {
-      @ends.get(counter) is some(end)
-        and (match stop {
-          some(sample) => @world.shows(Reading { counter, sample }, end)
-          none => @has_begun(counter, end)
-        })
-        and every later in at + 1..machine.stops.size {
-          @world.motion(Counter { machine: index, run: later + 1 }).line.is_at_most(end.ticks, 0)
-        }
-    }
-  }
-}
-
 // Whether the run is over, and its counter had got that far by its end.
 spec fn Past.had_reached(self, reading: Reading) -> Bool {
   @ends.get(reading.counter) is some(end)
     and is_at_least(@world.motion(reading.counter).line, end.ticks, reading.sample)
 }
 
-// Whether the stops are true, and just the runs that crashed are listed, with samples they reached.
-pub spec fn Past.has_ends(self, machine: Workstation, index: Size, crashes: Crashes) -> Bool {
-  @has_stops(machine, index) and every at, stop in machine.stops {
+// Whether each stop is a true reading, each crashed run got as far as it says, a run that's still
+// recording never ends, and no run began before an earlier one's end.
+pub spec fn Past.has_ends(self, machine: Workstation, index: Size) -> Bool {
+  every at, ending in machine.endings {
     counter = Counter { machine: index, run: at + 1 }
-    match crashes.get(counter) {
-      some(sample) => @had_reached(Reading { counter, sample })
-      none => stop is not none or at == machine.stops.size - 1
-    }
+    (match ending {
+      :still_recording => @ends.get(counter) is none
+      :stopped(sample) =>
+        @ends.get(counter) is some(end) and @world.shows(Reading { counter, sample }, end)
+      :crashed(sample) => @had_reached(Reading { counter, sample })
+    })
+      and if @ends.get(counter) is some(end) {
+        every later in at + 1..machine.endings.size {
+          @world.motion(Counter { machine: index, run: later + 1 }).line.is_at_most(end.ticks, 0)
+        }
+      }
   }
+}
+
+pub spec fn Past.has_all_ends(self, machines: [Workstation]) -> Bool {
+  every index, machine in machines { @has_ends(machine, index) }
 }
 
 pub spec fn Past.is_recording(self, counter: Counter, instant: Instant) -> Bool {
@@ -89,10 +80,6 @@ pub spec fn Past.bears_out(
     }
 }
 
-pub spec fn Past.has_all_ends(self, machines: [Workstation], crashes: Crashes) -> Bool {
-  every index, machine in machines { @has_ends(machine, index, crashes) }
-}
-
 // The marker's own machine just has the logged reading.
 pub spec fn Past.bears_all_out(
   self,
@@ -105,7 +92,7 @@ pub spec fn Past.bears_all_out(
     if index == origin.counter.machine {
       placements[index] == place_exactly(origin.counter.run, origin.sample)
     } else {
-      @bears_out(placements[index], machine.stops.size, index, instant)
+      @bears_out(placements[index], machine.endings.size, index, instant)
     }
   }
 }
@@ -118,10 +105,11 @@ pub spec fn Past.is_logged_by(
   trips: [Trip],
   markers: [Marker],
 ) -> Bool {
-  (every index, machine in machines { @has_stops(machine, index) })
+  @has_all_ends(machines)
     and (every trip in trips { @world.permits(trip) })
     and every reading: Reading {
-      if has_crashed(machines, reading.counter) and is_logged(reading, trips, markers) {
+      if ending_of(machines, reading.counter) is some(:crashed(_))
+          and is_logged(reading, trips, markers) {
         @had_reached(reading)
       }
     }

@@ -5,6 +5,7 @@ import ./lines { split_lines, words_before_comment }
 import ./machine { Rate }
 import ./placement { Count }
 import ./scenario { Name }
+import ./workstation { Marker, Workstation }
 
 pub data LogFile { name: Text, bytes: List<u8> }
 
@@ -13,17 +14,9 @@ pub data Source { file: Size, line: Size }
 
 pub fn Source.describe(self, files: [LogFile]) -> Text { "{files[@file].name} line {@line}" }
 
-pub data Workstation {
-  name: Text,
-  rate: Rate,
-  stops: List<Count?>,  // one for each run, which is none if it crashed or is still recording
-}
-
-pub data Marker { reading: Reading, name: Text }
-
 // All but `sources` is sorted and has no repeats, so it doesn't depend on the order of the lines.
 pub data Session {
-  machines: List<Workstation>,
+  machines: List<Workstation>,  // Their crashes aren't measured, since trips may yet be left out.
   trips: List<Trip>,
   markers: List<Marker>,
   sources: Map<Trip, Source>,  // the first line that gave each trip
@@ -236,7 +229,7 @@ inline fn Roster.reading(
 fn Roster.workstations(self) -> List<Workstation> {
   @entries.map(entry => {
     stops = List.filled_by(entry.last_run, at => entry.stops.get(at + 1))
-    Workstation { name: entry.name, rate: entry.rate, stops }
+    Workstation(entry.name, entry.rate, stops)
   })
 }
 

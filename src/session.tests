@@ -1,4 +1,5 @@
 import ./helpers { trip }
+import ./placement { Ending }
 
 const sample = """
   marker take#2 desk 1 70  # Lines can come in any order.
@@ -24,9 +25,9 @@ test "every kind of line is read, and sorted" {
   second = trip(desk, 50, Counter { ..booth, run: 2 }, 5)
   expect read_session([file("a", sample)]) == Session {
     machines: [
-      Workstation { name: "Van", rate: 48_000, stops: [none] },
-      Workstation { name: "booth", rate: 44_100, stops: [100, none] },
-      Workstation { name: "desk", rate: 48_000, stops: [none] },
+      Workstation("Van", 48_000, stops: [none]),
+      Workstation("booth", 44_100, stops: [100, none]),
+      Workstation("desk", 48_000, stops: [none]),
     ],
     trips: [first, second],
     markers: [
@@ -46,20 +47,20 @@ test "saying it all again, as Windows would, changes nothing" {
   expect read_session([file("a", sample), file("b", again)]) == read_session([file("a", sample)])
 }
 
-fn stops_after(lines: Str) -> List<Count?> {
-  read_session([file("a", "machine a\nmachine b\n{lines}")]).machines[0].stops
+fn endings_after(lines: Str) -> List<Ending> {
+  read_session([file("a", "machine a\nmachine b\n{lines}")]).machines[0].endings
 }
 
-test stops_after {
-  ""                                    => [none]
-  "stop a 1 5"                          => [5]
-  "stop a 2 0\nstop a 1 5"              => [5, 0]
-  "stop a 1 5\nmarker m a 2 9"          => [5, none]
-  "stop a 1 5\nmessage a 2 9 b 1 9"     => [5, none]
-  "stop a 1 5\nmessage b 1 9 a 2 9"     => [5, none]
-  "stop a 2 5\nmarker m a 1 9"          => [none, 5]
-  "marker m a 2 9\nmessage a 1 9 b 1 9" => [none, none]
-  "marker m a 3 9\nstop a 2 5\nmessage b 1 9 a 1 9" => [none, 5, none]
+test endings_after {
+  ""                                    => [:still_recording]
+  "stop a 1 5"                          => [:stopped(5)]
+  "stop a 2 0\nstop a 1 5"              => [:stopped(5), :stopped(0)]
+  "stop a 1 5\nmarker m a 2 9"          => [:stopped(5), :still_recording]
+  "stop a 1 5\nmessage a 2 9 b 1 9"     => [:stopped(5), :still_recording]
+  "stop a 1 5\nmessage b 1 9 a 2 9"     => [:stopped(5), :still_recording]
+  "stop a 2 5\nmarker m a 1 9"          => [:crashed(0), :stopped(5)]
+  "marker m a 2 9\nmessage a 1 9 b 1 9" => [:crashed(0), :still_recording]
+  "marker m a 3 9\nstop a 2 5\nmessage b 1 9 a 1 9" => [:crashed(0), :stopped(5), :still_recording]
 }
 
 fn mistake_in(bytes: [u8]) -> Text {

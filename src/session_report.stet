@@ -3,11 +3,11 @@ import unicode
 import ./atlas { Atlas, Pair, ordered_pair }
 import ./blame { blame }
 import ./counters { Counter }
-import ./crashes { find_crashes }
 import ./placement { place_exactly }
 import ./report { drift_and_offset, format_clocks, placement_rows }
-import ./session { LogFile, Marker, Session, Source, Workstation }
+import ./session { LogFile, Session, Source }
 import ./survey { Conflict, Finding, survey }
+import ./workstation { Marker, Workstation, measure_crashes }
 
 pub data Report {
   text: Text,
@@ -15,7 +15,7 @@ pub data Report {
 }
 
 pub fn report_session(session: Session, files: [LogFile]) -> Report {
-  machines = session.machines
+  machines = measure_crashes(session.machines, session.trips, session.markers)
   atlas = Atlas.of(session.trips)
   var tables = List<Text>(), contradictions = List<Text>()
 
@@ -31,9 +31,8 @@ pub fn report_session(session: Session, files: [LogFile]) -> Report {
     contradictions.push("{describe_misfit(machines, pair)}, as these can't all be true: {lines}")
   }
 
-  crashes = find_crashes(machines, session.trips, session.markers)
   for marker in session.markers {
-    finding = survey(machines, crashes, atlas, marker.reading)
+    finding = survey(machines, atlas, marker.reading)
     tables.push(marker_table(machines, marker, finding))
     if finding is :contradicted(conflict) {
       why = describe_conflict(machines, conflict)
@@ -89,7 +88,8 @@ fn describe_conflict(machines: [Workstation], conflict: Conflict) -> Text {
       "a loop of links through {describe_run(machines, counter)} disagrees"
     :runs(machine, overlap) => {
       earlier = describe_run(machines, Counter { machine, run: overlap.earlier })
-      end = if machines[machine].stops[overlap.earlier - 1] is none { "crash" } else { "stop" }
+      ending = machines[machine].endings[overlap.earlier - 1]
+      end = if ending is :crashed(_) { "crash" } else { "stop" }
       "it's before the {end} of {earlier}, and yet in or after its run {overlap.later}"
     }
   }

@@ -4,15 +4,14 @@ part proofs/survey
 import ./atlas { Atlas, more_trips_refine, true_trips_fit }
 import ./chain { Contradiction, Spans, are_true, are_within, chains_never_widen, locate }
 import ./counters { Counter, Instant, Reading, Trip }
-import ./crashes { Crashes, find_crashes }
 import ./fit { Sample, Span }
 import ./loops { check_loops }
 import ./past { Past }
 import ./placement {
-  Count, Ending, Overlap, Placement, Recording, certainty_has_a_run, find_overlap, is_possible,
-  place, place_exactly, placements_never_widen,
+  Ending, Overlap, Placement, Recording, certainty_has_a_run, find_overlap, is_possible, place,
+  place_exactly, placements_never_widen,
 }
-import ./session { Marker, Workstation }
+import ./workstation { Marker, Workstation, ending_of, measure_crashes }
 
 pub type Conflict = links(Contradiction) | runs(machine: Size, Overlap)
 
@@ -20,20 +19,18 @@ pub type Finding =
   | placed(List<Placement>)  // one for each machine
   | contradicted(Conflict)
 
-pub fn survey(machines: [Workstation], crashes: Crashes, atlas: Atlas, origin: Reading) -> Finding {
+pub fn survey(machines: [Workstation], atlas: Atlas, origin: Reading) -> Finding {
   // A marker is placed just when its routes and loops meet no contradiction, and no machine is in
   // two runs.
   claim (result is :placed(_))
     == (locate(atlas, origin) returns spans
       and check_loops(atlas, spans, origin.counter) succeeds
-      and every index, machine in machines {
-        not is_in_two_runs(machine, index, crashes, origin, spans)
-      })
+      and every index, machine in machines { not is_in_two_runs(machine, index, origin, spans) })
 
   // A marker is never placed once a later run of its own machine had surely begun.
   claim if result is :placed(_) and locate(atlas, origin) returns spans {
     every index, machine in machines {
-      every at in 0..machine.stops.size {
+      every at in 0..machine.endings.size {
         if index == origin.counter.machine and 1 <= origin.counter.run <= at {
           if spans.get(Counter { machine: index, run: at + 1 }) is some(span) { span.first < 0 }
         }
@@ -43,14 +40,14 @@ pub fn survey(machines: [Workstation], crashes: Crashes, atlas: Atlas, origin: R
     if result is :placed(_)
         and locate(atlas, origin) returns spans
         and machines.get(origin.counter.machine) is some(own) {
-      prove overlap_on(own, origin.counter.machine, crashes, origin, spans) is none
+      prove overlap_on(own, origin.counter.machine, origin, spans) is none
     }
   }
 
   // If all that it's given is true, it meets none, and is right about where each machine was.
   claim every past: Past {
     every instant: Instant {
-      if past.has_all_ends(machines, crashes)
+      if past.has_all_ends(machines)
           and atlas.is_true_of(past.world)
           and past.had_marker(origin, instant) {
         result is :placed(placements) and past.bears_all_out(placements, machines, origin, instant)
@@ -59,152 +56,107 @@ pub fn survey(machines: [Workstation], crashes: Crashes, atlas: Atlas, origin: R
   }
 
   spans = locate(atlas, origin) catch why { return :contradicted(:links(why)) }
-  if first_overlap(machines, crashes, origin, spans) is some(conflict) {
-    return :contradicted(conflict)
-  }
+  if first_overlap(machines, origin, spans) is some(conflict) { return :contradicted(conflict) }
 
   _ = check_loops(atlas, spans, origin.counter) catch why { return :contradicted(:links(why)) }
-  :placed(
-    List.filled_by(machines.size, index => place_on(machines[index], index, crashes, origin, spans))
-  )
+  :placed(List.filled_by(machines.size, index => place_on(machines[index], index, origin, spans)))
 }
 
 // Whether the spans are surely both before one run's end, and in or after a later run.
-spec fn is_in_two_runs(
-  machine: Workstation,
-  index: Size,
-  crashes: Crashes,
-  origin: Reading,
-  spans: Spans,
-) -> Bool {
-  any later in 0..machine.stops.size {
+spec fn is_in_two_runs(machine: Workstation, index: Size, origin: Reading, spans: Spans) -> Bool {
+  any later in 0..machine.endings.size {
     any earlier in 0..later {
       counter = Counter { machine: index, run: earlier + 1 }
       spans.get(Counter { machine: index, run: later + 1 }) is some(span)
         and span.first >= 0
-        and (counter == origin.counter or is_before_end(machine, counter, crashes, spans))
+        and (counter == origin.counter or is_before_end(machine, counter, spans))
     }
   }
 }
 
-spec fn is_before_end(
-  machine: Workstation,
-  counter: Counter,
-  crashes: Crashes,
-  spans: Spans,
-) -> Bool {
-  if (machine.stops[counter.run - 1] else crashes.get(counter)) is some(end) {
+spec fn is_before_end(machine: Workstation, counter: Counter, spans: Spans) -> Bool {
+  if machine.endings[counter.run - 1] is :stopped(end) | :crashed(end) {
     spans.get(counter) is some(span) and span.last < end
   }
 }
 
-fn first_overlap(
-  machines: [Workstation],
-  crashes: Crashes,
-  origin: Reading,
-  spans: Spans,
-) -> Conflict? {
-  claim (result is none) == every index, machine in machines {
-    not is_in_two_runs(machine, index, crashes, origin, spans)
-  }
+fn first_overlap(machines: [Workstation], origin: Reading, spans: Spans) -> Conflict? {
+  claim (result is none)
+    == every index, machine in machines { not is_in_two_runs(machine, index, origin, spans) }
 
   claim every past: Past {
     every instant: Instant {
-      if past.has_all_ends(machines, crashes)
+      if past.has_all_ends(machines)
           and past.had_marker(origin, instant)
           and are_true(spans, past.world, instant) {
         result is none
       }
     }
   } by {
-    if past.has_all_ends(machines, crashes)
+    if past.has_all_ends(machines)
         and past.had_marker(origin, instant)
         and are_true(spans, past.world, instant) {
       prove every index, machine in machines {
-        not is_in_two_runs(machine, index, crashes, origin, spans)
+        not is_in_two_runs(machine, index, origin, spans)
       } by {
-        truth_is_in_one_run(past, machine, index, crashes, origin, spans, instant)
+        truth_is_in_one_run(past, machine, index, origin, spans, instant)
       }
     }
   }
 
   for index, machine in machines {
-    if overlap_on(machine, index, crashes, origin, spans) is some(overlap) {
-      return :runs(index, overlap)
-    }
+    if overlap_on(machine, index, origin, spans) is some(overlap) { return :runs(index, overlap) }
   }
 
   none
 }
 
-fn overlap_on(
-  machine: Workstation,
-  index: Size,
-  crashes: Crashes,
-  origin: Reading,
-  spans: Spans,
-) -> Overlap? {
-  claim (result is not none) == is_in_two_runs(machine, index, crashes, origin, spans)
-  claim every at in 0..machine.stops.size {
+fn overlap_on(machine: Workstation, index: Size, origin: Reading, spans: Spans) -> Overlap? {
+  claim (result is not none) == is_in_two_runs(machine, index, origin, spans)
+  claim every at in 0..machine.endings.size {
     if result is none and index == origin.counter.machine and 1 <= origin.counter.run <= at {
       if spans.get(Counter { machine: index, run: at + 1 }) is some(span) { span.first < 0 }
+    }
+  } by {
+    if 1 <= origin.counter.run <= at {
+      prove recordings(machine, index, spans)[origin.counter.run - 1].run == origin.counter.run
     }
   }
 
   own_run: Size? = if index == origin.counter.machine { origin.counter.run } else { none }
-  find_overlap(recordings(machine, index, crashes, spans), own_run)
+  find_overlap(recordings(machine, index, spans), own_run)
 }
 
-fn place_on(
-  machine: Workstation,
-  index: Size,
-  crashes: Crashes,
-  origin: Reading,
-  spans: Spans,
-) -> Placement {
+fn place_on(machine: Workstation, index: Size, origin: Reading, spans: Spans) -> Placement {
   claim every past: Past {
     every instant: Instant {
       if index != origin.counter.machine
-          and past.has_ends(machine, index, crashes)
+          and past.has_ends(machine, index)
           and are_true(spans, past.world, instant) {
-        past.bears_out(result, machine.stops.size, index, instant)
+        past.bears_out(result, machine.endings.size, index, instant)
       }
     }
   } by {
-    truth_is_placed(past, machine, index, crashes, spans, instant)
+    truth_is_placed(past, machine, index, spans, instant)
   }
 
   if index == origin.counter.machine { return place_exactly(origin.counter.run, origin.sample) }
-  place(recordings(machine, index, crashes, spans))
+  place(recordings(machine, index, spans))
 }
 
-fn recordings(
-  machine: Workstation,
-  index: Size,
-  crashes: Crashes,
-  spans: Spans,
-) -> List<Recording> {
-  claim result.size == machine.stops.size
+fn recordings(machine: Workstation, index: Size, spans: Spans) -> List<Recording> {
+  claim result.size == machine.endings.size
   claim every at, recording in result {
     counter = Counter { machine: index, run: at + 1 }
     recording.run == at + 1
-      and recording.ending == ending(machine.stops[at], crashes.get(counter))
+      and recording.ending == machine.endings[at]
       and recording.span == spans.get(counter)
   }
 
-  List.filled_by(machine.stops.size, at => {
+  List.filled_by(machine.endings.size, at => {
     counter = Counter { machine: index, run: at + 1 }
-    Recording {
-      run: at + 1,
-      ending: ending(machine.stops[at], crashes.get(counter)),
-      span: spans.get(counter),
-    }
+    Recording { run: at + 1, ending: machine.endings[at], span: spans.get(counter) }
   })
-}
-
-fn ending(stop: Count?, crash: Count?) -> Ending {
-  if stop is some(sample) { return :stopped(sample) }
-  if crash is some(reached) { :crashed(reached) } else { :still_recording }
 }
 
 // A true log has no contradiction, and is right about where each machine was at every marker.
@@ -219,12 +171,12 @@ pub proof fn true_logs_are_right(
   require past.is_logged_by(machines, trips, markers), past.had_marker(origin, instant)
 
   claim if Atlas.of(trips) returns atlas
-      and survey(machines, find_crashes(machines, trips, markers), atlas, origin) returns finding {
+      and survey(measure_crashes(machines, trips, markers), atlas, origin) returns finding {
     finding is :placed(placements) and past.bears_all_out(placements, machines, origin, instant)
   }
 
   true_trips_fit(past.world, trips)
-  found_crashes_are_true(past, machines, trips, markers)
+  measured_crashes_are_true(past, machines, trips, markers)
 }
 
 // More true messages never widen a row, or bring back a run that was ruled out.
@@ -242,13 +194,9 @@ pub proof fn more_messages_never_widen(
 
   claim if Atlas.of(fewer) returns earlier
       and Atlas.of(more) returns later
-      and survey(machines, find_crashes(machines, fewer, markers), earlier, origin) returns :placed(
-        wide
-      )
-      and survey(machines, find_crashes(machines, more, markers), later, origin) returns :placed(
-        narrow
-      ) {
-    narrow[index].is_within(wide[index], machines[index].stops.size)
+      and survey(measure_crashes(machines, fewer, markers), earlier, origin) returns :placed(wide)
+      and survey(measure_crashes(machines, more, markers), later, origin) returns :placed(narrow) {
+    narrow[index].is_within(wide[index], machines[index].endings.size)
   }
 
   if Atlas.of(fewer) returns earlier and Atlas.of(more) returns later {

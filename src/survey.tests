@@ -9,8 +9,8 @@ const booth = Counter { machine: 1, run: 1 }
 const booth_again = Counter { machine: 1, run: 2 }
 
 const machines: List<Workstation> = [
-  Workstation { name: "desk", rate: 48_000, stops: [none] },
-  Workstation { name: "booth", rate: 48_000, stops: [30_000, none] },
+  Workstation("desk", 48_000, stops: [none]),
+  Workstation("booth", 48_000, stops: [30_000, none]),
 ]
 
 // The booth's first run stops at the desk's 30,000, and its second starts at the desk's `restart`.
@@ -22,7 +22,7 @@ fn studio(restart: Int) -> Atlas {
 }
 
 fn find(atlas: Atlas, counter: Counter, sample: Sample) -> Finding {
-  survey(machines, Crashes(), atlas, Reading { counter, sample })
+  survey(machines, atlas, Reading { counter, sample })
 }
 
 test "a marker is exact on its own machine, and in the right run of another" {
@@ -52,8 +52,9 @@ test "a marker that reaches contradicted exchanges isn't placed" {
 
 // The booth's first run has no stop, but is known to have reached 30,000.
 fn find_with_crash(atlas: Atlas, sample: Sample) -> Finding {
-  crashed = [machines[0], Workstation { ..machines[1], stops: [none, none] }]
-  survey(crashed, Map.of_pairs([(booth, 30_000)]), atlas, Reading { counter: desk, sample })
+  crashed = [machines[0], Workstation("booth", 48_000, stops: [none, none])]
+  last = Marker { reading: Reading { counter: booth, sample: 30_000 }, name: "last" }
+  survey(measure_crashes(crashed, [], [last]), atlas, Reading { counter: desk, sample })
 }
 
 test "a crash is like a stop for a marker that's surely before it, or in a later run" {
@@ -102,8 +103,8 @@ fn survey_ring(seed: Int, gap: Int) -> RingSurvey {
   own = if rng.below(2) == 0 { van } else { ring[rng.below(ring.size)] }
   quarter = (own.end - own.start) / 4
   origin = Reading { counter: own.counter, sample: rng.between(quarter, 3 * quarter) }
-  studio = stretches.map(_ => Workstation { name: "m", rate: 48_000, stops: [none] })
-  finding = survey(studio, Crashes(), atlas, origin)
+  studio = stretches.map(_ => Workstation("m", 48_000, stops: [none]))
+  finding = survey(studio, atlas, origin)
   spans = locate(atlas, origin) catch _ { return RingSurvey { finding, is_range_in_gap: true } }
 
   // A very slow van may give no range, or one that goes past all that a one-way link says.
@@ -144,8 +145,8 @@ fn twisted_ring(gap: Int) -> Atlas {
 
 test "a loop that agrees somewhere in a range leaves it alone, however slowly it would settle" {
   atlas = twisted_ring(each(-50_000, -500, -5, 5, 500, 50_000))
-  studio = List.filled(9, Workstation { name: "m", rate: 48_000, stops: [none] })
+  studio = List.filled(9, Workstation("m", 48_000, stops: [none]))
   origin = Reading { counter: desk, sample: each(499_100, 500_000, 500_900) }
-  :placed(placements) = survey(studio, Crashes(), atlas, origin) else panic("it's contradicted")
+  :placed(placements) = survey(studio, atlas, origin) else panic("it's contradicted")
   expect placements[1].candidates[0].span == locate(atlas, origin)[booth]
 }

@@ -24,13 +24,12 @@ proof fn runs_are_told(
   past: Past,
   machine: Workstation,
   index: Size,
-  crashes: Crashes,
   spans: Spans,
   instant: Instant,
 ) {
-  spec found = recordings(machine, index, crashes, spans)
+  spec found = recordings(machine, index, spans)
 
-  require past.has_ends(machine, index, crashes), are_true(spans, past.world, instant)
+  require past.has_ends(machine, index), are_true(spans, past.world, instant)
 
   claim every at, recording in found {
     counter = Counter { machine: index, run: at + 1 }
@@ -51,36 +50,34 @@ proof fn truth_is_in_one_run(
   past: Past,
   machine: Workstation,
   index: Size,
-  crashes: Crashes,
   origin: Reading,
   spans: Spans,
   instant: Instant,
 ) {
-  require past.has_ends(machine, index, crashes), are_true(spans, past.world, instant)
+  require past.has_ends(machine, index), are_true(spans, past.world, instant)
   require past.had_marker(origin, instant)
-  claim not is_in_two_runs(machine, index, crashes, origin, spans)
+  claim not is_in_two_runs(machine, index, origin, spans)
 
-  runs_are_told(past, machine, index, crashes, spans, instant)
+  runs_are_told(past, machine, index, spans, instant)
 }
 
 proof fn truth_is_placed(
   past: Past,
   machine: Workstation,
   index: Size,
-  crashes: Crashes,
   spans: Spans,
   instant: Instant,
 ) {
-  require past.has_ends(machine, index, crashes), are_true(spans, past.world, instant)
+  require past.has_ends(machine, index), are_true(spans, past.world, instant)
   claim past.bears_out(
-    place(recordings(machine, index, crashes, spans)),
-    machine.stops.size,
+    place(recordings(machine, index, spans)),
+    machine.endings.size,
     index,
     instant,
   )
 
-  spec found = recordings(machine, index, crashes, spans)
-  runs_are_told(past, machine, index, crashes, spans, instant)
+  spec found = recordings(machine, index, spans)
+  runs_are_told(past, machine, index, spans, instant)
 
   // So the true sample is among those that `place` is proved to keep.
   prove every at in 0..found.size {
@@ -104,14 +101,14 @@ proof fn truth_is_placed(
   certainty_has_a_run(found)
 }
 
-proof fn found_crashes_are_true(
+proof fn measured_crashes_are_true(
   past: Past,
   machines: [Workstation],
   trips: [Trip],
   markers: [Marker],
 ) {
   require past.is_logged_by(machines, trips, markers)
-  claim past.has_all_ends(machines, find_crashes(machines, trips, markers))
+  claim past.has_all_ends(measure_crashes(machines, trips, markers))
 }
 
 // More trips can only raise a crashed run's highest sample, which rules more out.
@@ -127,19 +124,22 @@ proof fn more_trips_narrow_rows(
 ) {
   require index < machines.size, are_within(after, before), every trip in fewer { more.has(trip) }
 
-  spec machine = machines[index]
-  spec lower = find_crashes(machines, fewer, markers)
-  spec higher = find_crashes(machines, more, markers)
+  spec lower = measure_crashes(machines, fewer, markers)
+  spec higher = measure_crashes(machines, more, markers)
 
-  claim place_on(machine, index, higher, origin, after)
-    .is_within(place_on(machine, index, lower, origin, before), machine.stops.size)
+  claim place_on(higher[index], index, origin, after)
+    .is_within(place_on(lower[index], index, origin, before), machines[index].endings.size)
 
-  prove every counter, sample in lower {
-    higher.get(counter) is some(further) and further >= sample
+  prove every at, ending in lower[index].endings {
+    if ending is :crashed(reached) {
+      higher[index].endings[at] is :crashed(further) and further >= reached
+    }
+  } by {
+    prove ending_of(lower, Counter { machine: index, run: at + 1 }) == ending
   }
 
   placements_never_widen(
-    recordings(machine, index, lower, before),
-    recordings(machine, index, higher, after),
+    recordings(lower[index], index, before),
+    recordings(higher[index], index, after),
   )
 }

@@ -5,8 +5,8 @@ const booth = Counter { machine: 1, run: 1 }
 
 // The booth's first and third runs crashed, and its fourth is still recording.
 const machines: List<Workstation> = [
-  Workstation { name: "desk", rate: 48_000, stops: [none] },
-  Workstation { name: "booth", rate: 48_000, stops: [none, 500, none, none] },
+  Workstation("desk", 48_000, stops: [none]),
+  Workstation("booth", 48_000, stops: [none, 500, none, none]),
 ]
 
 test "a crashed run's highest sample may be sent, received or marked, and is otherwise 0" {
@@ -19,6 +19,7 @@ test "a crashed run's highest sample may be sent, received or marked, and is oth
     trip(desk, 5000, Counter { ..booth, run: 4 }, 400),
   ]
   markers = [Marker { reading: Reading { counter: booth, sample: marked }, name: "cough" }]
-  expect find_crashes(machines, trips, markers)
-    == Map.of_pairs([(booth, 90), (Counter { ..booth, run: 3 }, 0)])
+  measured = measure_crashes(machines, trips, markers)
+  expect measured[0] == machines[0]
+  expect measured[1].endings == [:crashed(90), :stopped(500), :crashed(0), :still_recording]
 }
