@@ -33,26 +33,36 @@ pub fn Session.leave_out(edit self, name: Str) -> Bool {
 
 pub data Mistake { source: Source, message: Text }
 
-type Run = Int where 1 <= it <= 1 << 56
-type Sample = Int where 0 <= it <= 1 << 48
+type RunNumber = Int where 1 <= it <= 1 << 56
+
+// This has the same values as a Count, but gives both limits so that a mistake's message does too.
+type SampleNumber = Int where 0 <= it <= 1 << 48
 
 type Statement =
   | machine(name: Name, MachineOptions)
-  | message(from: Name, from_run: Run, sent: Sample, to: Name, to_run: Run, received: Sample)
-  | stop(machine: Name, run: Run, sample: Sample)
-  | marker(name: Name, machine: Name, run: Run, sample: Sample)
+  | message(
+    from: Name,
+    from_run: RunNumber,
+    sent: SampleNumber,
+    to: Name,
+    to_run: RunNumber,
+    received: SampleNumber,
+  )
+  | stop(machine: Name, run: RunNumber, sample: SampleNumber)
+  | marker(name: Name, machine: Name, run: RunNumber, sample: SampleNumber)
 
 data MachineOptions { rate: Rate = 48_000 }
 
 Statement is cli.Cli
 
-data Line { source: Source, statement: Statement }
+// A line of a log that says something.
+data Entry { source: Source, statement: Statement }
 
 pub fn read_session(files: [LogFile]) -> Session {
-  lines = read_lines(files)
-  var roster = Roster.of(lines)
+  entries = read_entries(files)
+  roster = Roster.of(entries)
   var sources = Map<Trip, Source>(), markers = List<Marker>()
-  for Line { source, statement } in lines {
+  for Entry { source, statement } in entries {
     match statement {
       :machine(_, _) => {}
       :message(from, from_run, sent, to, to_run, received) => {
@@ -68,20 +78,18 @@ pub fn read_session(files: [LogFile]) -> Session {
     }
   }
 
-  // This comes first, so that the lines are freed before the sort.
-  machines = roster.workstations()
   markers.sort_by(marker => (order(marker.reading), marker.name[..]))
   markers.dedup()
   trips = sources.keys().sorted_by(trip => (order(trip.sent), order(trip.received)))
-  Session { machines, trips, markers, sources }
+  Session { machines: roster.workstations(), trips, markers, sources }
 }
 
 fn order(reading: Reading) -> (Int, Int, Int) {
   (reading.counter.machine, reading.counter.run, reading.sample)
 }
 
-fn read_lines(files: [LogFile]) -> List<Line> {
-  var lines = List<Line>()
+fn read_entries(files: [LogFile]) -> List<Entry> {
+  var entries = List<Entry>()
   for index, file in files {
     var source = Source { file: index, line: 0 }
     for bytes in split_lines(file.bytes) {
@@ -91,11 +99,11 @@ fn read_lines(files: [LogFile]) -> List<Line> {
       if words.is_empty() { continue }
       statement = plain_message(words)
         else (cli.parse<Statement>("log", words) catch e { refuse(source, "{e}") })
-      lines.push(Line { source, statement })
+      entries.push(Entry { source, statement })
     }
   }
 
-  lines
+  entries
 }
 
 fn words_of(line: Str) -> List<Str> { words_before_comment(line.trim_prefix("\u{feff}")) }
@@ -119,117 +127,117 @@ fn plain_message(words: [Str]) -> Statement? {
   if from.starts_with("-") or to.starts_with("-") { return none }
   :message(
     try Name.of(from),
-    try Run.of(try from_run.parse_digits(10)),
-    try Sample.of(try sent.parse_digits(10)),
+    try RunNumber.of(try from_run.parse_digits(10)),
+    try SampleNumber.of(try sent.parse_digits(10)),
     try Name.of(to),
-    try Run.of(try to_run.parse_digits(10)),
-    try Sample.of(try received.parse_digits(10)),
+    try RunNumber.of(try to_run.parse_digits(10)),
+    try SampleNumber.of(try received.parse_digits(10)),
   )
 }
 
 // The machines, their runs and their stops, which every line is checked against.
-type Roster {
-  lines: [Line],
-  numbers: Map<Text, Size> = Map(),
-  entries: List<Entry> = [],
-  has_all_runs: Bool = false,  // Until it's true, only the runs that have stops are known.
-}
+type Roster { numbers: Map<Text, Size>, members: List<Member> }
 
-data Entry {
+data Member {
   name: Text,
   rate: Rate,
-  stops: Map<Size, Count> = Map(),  // by run
-  runs: Set<Size> = Set(),          // those that a line is known to name
-  first_unnamed: Size = 1,          // the first that isn't among them
-  last_run: Size = 1,               // the highest that's been read so far
+  stops: List<Count?>,  // one for each run, until the first that no line names
 }
 
-fn Entry.add_run(edit self, run: Run) {
-  @runs.add(run)
-  while @runs.has(@first_unnamed) { @first_unnamed += 1 }
+// Each run of a machine that some line names, with its stop if it has one.
+type NamedRuns = Map<Size, Count?>
+
+fn Roster.of(entries: [Entry]) -> Roster {
+  rates = declared_rates(entries)
+  names = rates.keys().sorted()
+  var numbers = Map<Text, Size>()
+  for number, name in names { numbers[name] = number }
+
+  runs = named_runs(entries, numbers)
+  members = names.map(name => {
+    Member { name, rate: rates[name], stops: stops_before_gap(runs[numbers[name]]) }
+  })
+
+  Roster { numbers, members }
 }
 
-fn Roster.of(lines: [Line]) -> Roster {
+fn declared_rates(entries: [Entry]) -> Map<Text, Rate> {
   var rates = Map<Text, Rate>()
-  for line in lines {
-    :machine(name, options) = line.statement else continue
+  for entry in entries {
+    :machine(name, options) = entry.statement else continue
     rate = rates.get_or_insert(name, options.rate)
-    if rate != options.rate { refuse(line.source, "{name} already has a rate of {rate}") }
+    if rate != options.rate { refuse(entry.source, "{name} already has a rate of {rate}") }
   }
 
-  var roster = Roster { lines }
-  for name in rates.keys().sorted() {
-    roster.numbers[name] = roster.entries.size
-    roster.entries.push(Entry { name, rate: rates[name] })
-  }
-
-  for line in lines {
-    :stop(name, run, sample) = line.statement else continue
-    edit entry = roster.entries[roster.number(name, line.source)]
-    stop = entry.stops.get_or_insert(run, sample)
-    if stop != sample {
-      refuse(line.source, "run {run} of {name} already has a stop, at {stop}")
-    }
-
-    entry.add_run(run)
-  }
-
-  roster
+  rates
 }
 
-// This takes another pass over the lines, which a log with all of its stops never needs.
-fn Roster.add_all_runs(edit self) {
-  lines = @lines
-  for line in lines {
-    match line.statement {
-      :machine(_, _) | :stop(_, _, _) => {}
+// Returns each machine's runs, by its number. This refuses a bad stop. A message or a marker on an
+// unknown machine is refused later, when its line's turn comes.
+fn named_runs(entries: [Entry], numbers: Map<Text, Size>) -> List<NamedRuns> {
+  var runs = List.filled(numbers.size, NamedRuns())
+  for Entry { source, statement } in entries {
+    match statement {
+      :machine(_, _) => {}
       :message(from, from_run, _, to, to_run, _) => {
-        @add_run(from, from_run)
-        @add_run(to, to_run)
+        add_run(edit runs, numbers.get(from), from_run)
+        add_run(edit runs, numbers.get(to), to_run)
       }
-      :marker(_, machine, run, _) => @add_run(machine, run)
+      :stop(name, run, sample) => {
+        edit known = runs[machine_number(numbers, name, source)].get_or_insert(run, none)
+        if known is some(stop) and stop != sample {
+          refuse(source, "run {run} of {name} already has a stop, at {stop}")
+        }
+
+        known = sample
+      }
+      :marker(_, name, run, _) => add_run(edit runs, numbers.get(name), run)
     }
   }
 
-  @has_all_runs = true
+  runs
 }
 
-// A machine that wasn't declared is refused later, when its line's turn comes.
-fn Roster.add_run(edit self, name: Str, run: Run) {
-  if @numbers.get(name) is some(machine) { @entries[machine].add_run(run) }
+fn add_run(edit runs: [NamedRuns], machine: Size?, run: RunNumber) {
+  if machine is some(number) { _ = runs[number].get_or_insert(run, none) }
 }
 
-fn Roster.number(self, name: Str, source: Source) -> Size {
-  @numbers.get(name) else refuse(source, "there's no machine {name}")
+fn stops_before_gap(runs: NamedRuns) -> List<Count?> {
+  var stops = List<Count?>()
+  while runs.get(stops.size + 1) is some(stop) { stops.push(stop) }
+  stops
+}
+
+fn machine_number(numbers: Map<Text, Size>, name: Str, source: Source) -> Size {
+  numbers.get(name) else refuse(source, "there's no machine {name}")
 }
 
 // This is inline because it's called twice for each message.
 inline fn Roster.reading(
-  edit self,
+  self,
   name: Str,
-  run: Run,
-  sample: Sample,
+  run: RunNumber,
+  sample: SampleNumber,
   source: Source,
 ) -> Reading {
-  machine = @number(name, source)
-  if run > @entries[machine].first_unnamed and not @has_all_runs { @add_all_runs() }
-  edit entry = @entries[machine]
-  if run > entry.first_unnamed {
-    refuse(source, "{name} has a run {run}, but no line names its run {entry.first_unnamed}")
+  machine = machine_number(@numbers, name, source)
+  stops = @members[machine].stops
+  if run > stops.size {
+    refuse(source, "{name} has a run {run}, but no line names its run {stops.size + 1}")
   }
 
-  if entry.stops.get(run) is some(stop) and sample > stop {
+  if stops[run - 1] is some(stop) and sample > stop {
     refuse(source, "sample {sample} is past the stop of run {run} of {name}, at {stop}")
   }
 
-  entry.last_run = max(entry.last_run, run)
   Reading { counter: Counter { machine, run }, sample }
 }
 
+// A machine that's given no runs has one, with no stop.
 fn Roster.workstations(self) -> List<Workstation> {
-  @entries.map(entry => {
-    stops = List.filled_by(entry.last_run, at => entry.stops.get(at + 1))
-    Workstation(entry.name, entry.rate, stops)
+  @members.map(member => {
+    stops: List<Count?> = if member.stops.is_empty() { [none] } else { member.stops }
+    Workstation(member.name, member.rate, stops)
   })
 }
 
