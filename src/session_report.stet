@@ -17,20 +17,15 @@ pub data Report {
 pub fn report_session(session: Session, files: [LogFile]) -> Report {
   machines = measure_crashes(session.machines, session.trips, session.markers)
   atlas = Atlas.of(session.trips)
-  var tables = List<Text>(), contradictions = List<Text>()
+  var tables = List<Text>()
 
   pairs = atlas.fits.keys()
     .filter(pair => pair.from.machine < pair.to.machine)
     .sorted_by(pair => (pair.from.machine, pair.to.machine, pair.from.run, pair.to.run))
   if not pairs.is_empty() { tables.push(clock_table(machines, atlas, pairs)) }
 
-  trips = session.trips.group_by(trip => ordered_pair(trip))
-  for pair in pairs {
-    if not atlas.fits[pair].is_contradicted() { continue }
-    lines = describe_lines(blame(pair, trips[pair]).map(trip => session.sources[trip]), files)
-    contradictions.push("{describe_misfit(machines, pair)}, as these can't all be true: {lines}")
-  }
-
+  misfits = pairs.filter(pair => atlas.fits[pair].is_contradicted())
+  var contradictions = blame_misfits(session, misfits, files)
   for marker in session.markers {
     finding = survey(machines, atlas, marker.reading)
     tables.push(marker_table(machines, marker, finding))
@@ -41,6 +36,18 @@ pub fn report_session(session: Session, files: [LogFile]) -> Report {
   }
 
   Report { text: tables.join("\n"), contradictions }
+}
+
+// A line about each pair of runs that no steady speeds fit.
+fn blame_misfits(session: Session, misfits: [Pair], files: [LogFile]) -> List<Text> {
+  // Most logs have none, and grouping their trips would take time.
+  if misfits.is_empty() { return [] }
+
+  trips = session.trips.group_by(trip => ordered_pair(trip))
+  misfits.map(pair => {
+    lines = describe_lines(blame(pair, trips[pair]).map(trip => session.sources[trip]), files)
+    "{describe_misfit(session.machines, pair)}, as these can't all be true: {lines}"
+  })
 }
 
 fn clock_table(machines: [Workstation], atlas: Atlas, pairs: [Pair]) -> Text {
