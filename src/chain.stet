@@ -11,11 +11,12 @@ import ./lineage { Lineage, is_true_step }
 // could have been anywhere.
 pub type Spans = Map<Counter, Span>
 
-// Why a position has no answer. Steady counters never cause one.
+// Why a position has no answer. Steady counters never cause one. `locate` finds these in whole
+// samples, and `check_loops` in loops.stet looks for the last two again, in parts of a sample.
 pub type Contradiction =
   | exchanges(Pair)   // no straight line fits the exchanges between these two counters
-  | routes(Counter)   // two routes to this counter have no sample in common
-  | circuit(Counter)  // a loop of links through this counter keeps narrowing its own span
+  | routes(Counter)   // two routes to this counter have no position in common
+  | circuit(Counter)  // a loop of links through this counter keeps moving its span or position
 
 pub spec fn are_true(spans: Spans, world: World, instant: Instant) -> Bool {
   every counter, span in spans { world.is_in(counter, span, instant) }

@@ -16,9 +16,6 @@ import ./slopes { Ratio, is_at_most }
 
 pub type Positions = Map<Counter, Fine>
 
-// The counter whose link last moved each position.
-type Causes = Map<Counter, Counter>
-
 fn start(span: Span) -> Fine { i128(span.first) * parts }
 fn end(span: Span) -> Fine { i128(span.last + 1) * parts }
 
@@ -58,66 +55,88 @@ pub fn check_loops(atlas: Atlas, spans: Spans, origin: Counter) -> Positions {
 
   proof span_is_partly_reached(atlas, spans, origin)
   pairs_from = atlas.pairs_from()
-  var positions = Map.of_pairs([(origin, start(spans[origin]))]), causes = Causes()
-  var agenda = Agenda.new(origin), left = spans.size
-  while agenda.next() is some(visit) {
-    invariant positions.has(origin) and are_inside(positions, spans)
-    invariant are_reached(positions, atlas, spans)
-    invariant every pair, fit in atlas.fits {
-      agenda.waiting.has(pair.from) or agrees(pair, fit, positions, spans)
-    }
+  var search = Search.new(origin, start(spans[origin]))
+  while search.agenda.next() is some(visit) {
+    invariant search.is_sound(atlas, spans, origin)
+    invariant every pair, fit in atlas.fits { search.agrees_or_waits(pair, fit, spans) }
 
     pairs = pairs_from.get(visit.counter) else continue
     for at, pair in pairs {
-      invariant positions.has(origin) and are_inside(positions, spans)
-      invariant are_reached(positions, atlas, spans)
-      invariant every other, its_fit in atlas.fits {
-        pairs[at..].has(other)
-          or agenda.waiting.has(other.from)
-          or agrees(other, its_fit, positions, spans)
+      invariant search.is_sound(atlas, spans, origin)
+      invariant every other, fit in atlas.fits {
+        pairs[at..].has(other) or search.agrees_or_waits(other, fit, spans)
       }
 
-      span = spans.get(pair.to) else continue
-      fit = atlas.fits[pair]
-      source = positions[pair.from]
-      proof advance_is_true(atlas, spans, pair, source)
-      moved = advance(fit, source, span) else {
+      proof if spans.has(pair.to) and search.positions.get(pair.from) is some(source) {
+        advance_is_true(atlas, spans, pair, source)
+      }
+
+      if not search.push(atlas, spans, visit, pair) {
         proof span_is_partly_reached(atlas, spans, pair.to)
-        route = loop_behind(causes, pair.from) else fail Contradiction.routes(pair.to)
-        fail Contradiction.circuit(route[0])
+        fail search.blame(pair)
       }
-
-      if positions.get(pair.to) is some(known) and known >= moved { continue }
-      positions[pair.to] = moved
-      causes[pair.to] = pair.from
-      agenda.add(visit.onward(fit, pair.to, span))
     }
 
-    // A loop may gain just one part each time around, so now and then it's taken ahead in one go.
-    left -= 1
-    if left > 0 { continue }
-    left = spans.size
-    if loop_behind(causes, visit.counter) is some(route) {
-      positions[route[0]] = skip_ahead(atlas, spans, route, positions[route[0]])
-      agenda.add(Visit.new(route[0]))
-    }
+    search.finish_visit(atlas, spans, visit.counter)
   }
 
-  positions
+  search.positions
+}
+
+type Search {
+  positions: Positions,
+  agenda: Agenda,                         // the counters that have yet to push their neighbors
+  causes: Map<Counter, Counter> = Map(),  // the counter whose link last moved each position
+  visits: Int = 0,                        // since it last looked for a loop
+}
+
+fn Search.new(origin: Counter, position: Fine) -> Search {
+  Search { positions: Map.of_pairs([(origin, position)]), agenda: Agenda.new(origin) }
+}
+
+// Moves the pair's target on as far as its source forces it to. Returns false if that's off the end
+// of its span.
+fn Search.push(edit self, atlas: Atlas, spans: Spans, visit: Visit, pair: Pair) -> Bool {
+  span = spans.get(pair.to) else return true
+  fit = atlas.fits[pair]
+  moved = advance(fit, @positions[pair.from], span) else return false
+  if @positions.get(pair.to) is some(known) and known >= moved { return true }
+
+  @positions[pair.to] = moved
+  @causes[pair.to] = pair.from
+  @agenda.add(visit.onward(fit, pair.to, span))
+  true
+}
+
+// Says why this pair pushed a position off the end of its span.
+fn Search.blame(self, pair: Pair) -> Contradiction {
+  if @loop_behind(pair.from) is some(route) { :circuit(route[0]) } else { :routes(pair.to) }
+}
+
+// A loop may gain just one part each time around, so now and then the one behind the counter that
+// was just visited is taken ahead in one go.
+fn Search.finish_visit(edit self, atlas: Atlas, spans: Spans, counter: Counter) {
+  @visits += 1
+  if @visits < spans.size { return }
+
+  @visits = 0
+  route = @loop_behind(counter) else return
+  @positions[route[0]] = skip_ahead(atlas, spans, route, @positions[route[0]])
+  @agenda.add(Visit.new(route[0]))
+}
+
+// The loop of links that led to this counter's position, in order, if there was one.
+fn Search.loop_behind(self, counter: Counter) -> List<Counter>? {
+  var trail = Set<Counter>(), at = counter
+  while trail.add(at) { at = try @causes.get(at) }
+  behind = trail.keys()
+  behind[(try behind.find(at))..].reversed()
 }
 
 // The earliest position in `span` that the fit allows. It's none if all of them are too early.
 fn advance(fit: Fit, position: Fine, span: Span) -> Fine? {
   forced = fit.earliest(position) else return start(span)
   if forced < end(span) { Fine(max(forced, start(span))) } else { none }
-}
-
-// The loop of links that led to this counter's position, in order, if there was one.
-fn loop_behind(causes: Causes, counter: Counter) -> List<Counter>? {
-  var trail = Set<Counter>(), at = counter
-  while trail.add(at) { at = try causes.get(at) }
-  behind = trail.keys()
-  behind[(try behind.find(at))..].reversed()
 }
 
 // How far a loop would push a position on its first counter, if it were taken around again and

@@ -29,6 +29,15 @@ spec fn are_reached(positions: Positions, atlas: Atlas, spans: Spans) -> Bool {
   every counter, position in positions { is_reached(counter, position, atlas, spans) }
 }
 
+// Whether the search has begun, and has moved no position out of its span or past the truth.
+spec fn Search.is_sound(self, atlas: Atlas, spans: Spans, origin: Counter) -> Bool {
+  @positions.has(origin) and are_inside(@positions, spans) and are_reached(@positions, atlas, spans)
+}
+
+spec fn Search.agrees_or_waits(self, pair: Pair, fit: Fit, spans: Spans) -> Bool {
+  @agenda.waiting.has(pair.from) or agrees(pair, fit, @positions, spans)
+}
+
 // Whether `to` must have reached `y` either by that instant, or by the time that `from` reaches
 // `x`.
 spec fn follows(to: Counter, y: Int, from: Counter, x: Int, atlas: Atlas, spans: Spans) -> Bool {
