@@ -67,6 +67,30 @@ spec fn nearest_touching(points: [Point], at: Int, slope: Ratio) -> Ratio {
   }
 }
 
+// Any slope in the range can be turned to touch the turning point, without leaving the range. So
+// `find_top` always has some slopes to return.
+proof fn turning_point_is_touched(
+  points: [Point],
+  slopes: Slopes,
+  x: Coordinate,
+  at: Int,
+  slope: Ratio,
+) {
+  require is_turning_point(points, slopes, x, at), slopes.has(slope)
+
+  spec turned = nearest_touching(points, at, slope)
+  claim slopes.has(turned) and touches(points, at, turned)
+
+  spec (low, high, pivot) = (slopes.low.ratio(), slopes.high.ratio(), points[at])
+  if at > 0 and not is_at_most(chord(points[at - 1], pivot), slope) {
+    compares_with_chord(low, points[at - 1], pivot)
+    compares_with_chord(high, pivot, points[at - 1])
+  } else if at < points.size - 1 and not is_at_most(slope, chord(pivot, points[at + 1])) {
+    compares_with_chord(low, pivot, points[at + 1])
+    compares_with_chord(high, points[at + 1], pivot)
+  }
+}
+
 // Any line under the bowl can be turned to touch the turning point, and be no lower from `x` to
 // `x + 1`.
 proof fn turning_raises(
@@ -87,6 +111,8 @@ proof fn turning_raises(
       and through(points[at], turned).finely().is_at_most(fine_x, fine_y) {
     line.finely().is_at_most(fine_x, fine_y)
   }
+
+  turning_point_is_touched(points, slopes, x, at, line.slope)
 
   // A line that's too flat turns about this point, and one that's too steep about the next.
   spec (low, high, slope, pivot) = (slopes.low.ratio(), slopes.high.ratio(), line.slope, points[at])
