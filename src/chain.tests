@@ -1,5 +1,5 @@
 import random
-import ./helpers { link, trip }
+import ./helpers { add_round_trips, trip }
 
 const desk = Counter { machine: 0, run: 1 }
 const booth = Counter { machine: 1, run: 1 }
@@ -10,44 +10,45 @@ fn span_on(atlas: Atlas, counter: Counter) -> Span? { locate(atlas, marker).get(
 
 test "a marker is exact on its own counter, and unknown on one that nothing reaches" {
   var atlas = Atlas.new()
-  link(edit atlas, booth, stage, offset: 0, delay: 10)
+  add_round_trips(edit atlas, booth, stage, offset: 0, delay: 10)
   expect locate(atlas, marker) == Map.of_pairs([(desk, Span { first: 24_000, last: 24_000 })])
 }
 
 test "offsets and errors add up along a chain, whichever link was learned first" {
   var atlas = Atlas.new()
-  link(edit atlas, booth, stage, offset: 500, delay: 20)
-  link(edit atlas, desk, booth, offset: 1000, delay: 10)
+  add_round_trips(edit atlas, booth, stage, offset: 500, delay: 20)
+  add_round_trips(edit atlas, desk, booth, offset: 1000, delay: 10)
   expect span_on(atlas, stage) == Span { first: 25_468, last: 25_532 }
 }
 
 test "a slow shortcut doesn't widen the range, and a quick one narrows it" {
   var atlas = Atlas.new()
-  link(edit atlas, desk, booth, offset: 1000, delay: 10)
-  link(edit atlas, booth, stage, offset: 500, delay: 20)
-  link(edit atlas, desk, stage, offset: 1500, delay: 900)
+  add_round_trips(edit atlas, desk, booth, offset: 1000, delay: 10)
+  add_round_trips(edit atlas, booth, stage, offset: 500, delay: 20)
+  add_round_trips(edit atlas, desk, stage, offset: 1500, delay: 900)
   expect span_on(atlas, stage) == Span { first: 25_468, last: 25_532 }
-  link(edit atlas, desk, stage, offset: 1500, delay: 2)
+  add_round_trips(edit atlas, desk, stage, offset: 1500, delay: 2)
   expect span_on(atlas, stage) == Span { first: 25_497, last: 25_503 }
 }
 
 test "two routes can each set one end of the range" {
   var atlas = Atlas.new()
-  link(edit atlas, desk, booth, offset: 1000, delay: 10)
-  link(edit atlas, booth, stage, offset: 500, delay: 20)
-  link(edit atlas, desk, stage, offset: 1540, delay: 30)
+  add_round_trips(edit atlas, desk, booth, offset: 1000, delay: 10)
+  add_round_trips(edit atlas, booth, stage, offset: 500, delay: 20)
+  add_round_trips(edit atlas, desk, stage, offset: 1540, delay: 30)
   expect span_on(atlas, stage) == Span { first: 25_509, last: 25_532 }
 }
 
 test "routes that disagree give no answer" {
   var atlas = Atlas.new()
-  link(edit atlas, desk, booth, offset: 1000, delay: 10)
-  link(edit atlas, booth, stage, offset: 500, delay: 20)
-  link(edit atlas, desk, stage, offset: 9000, delay: 10)
+  add_round_trips(edit atlas, desk, booth, offset: 1000, delay: 10)
+  add_round_trips(edit atlas, booth, stage, offset: 500, delay: 20)
+  add_round_trips(edit atlas, desk, stage, offset: 9000, delay: 10)
   expect locate(atlas, marker) fails Contradiction.routes(stage)
 }
 
-// After `link` with an offset of 1000, this message arrives 500 samples before it could have left.
+// After round trips with an offset of 1000, this message arrives 500 samples before it could
+// have left.
 fn contradict(edit atlas: Atlas, from: Counter, to: Counter) {
   _ = atlas.learn(trip(from, 96_000, to, 96_500))
 }
@@ -57,7 +58,7 @@ test "exchanges that contradict each other aren't mistaken for too few" {
   _ = atlas.learn(trip(desk, 0, booth, 1010))
   expect span_on(atlas, booth) is none
 
-  link(edit atlas, desk, booth, offset: 1000, delay: 10)
+  add_round_trips(edit atlas, desk, booth, offset: 1000, delay: 10)
   contradict(edit atlas, desk, booth)
   expect locate(atlas, marker) fails Contradiction.exchanges(Pair { from: desk, to: booth })
   expect locate(atlas, Reading { counter: booth, sample: 0 }) fails Contradiction.exchanges(Pair {
@@ -68,20 +69,20 @@ test "exchanges that contradict each other aren't mistaken for too few" {
 
 test "another route doesn't hide a contradiction" {
   var atlas = Atlas.new()
-  link(edit atlas, desk, stage, offset: 500, delay: 10)
-  link(edit atlas, stage, booth, offset: 500, delay: 10)
-  link(edit atlas, desk, booth, offset: 1000, delay: 10)
+  add_round_trips(edit atlas, desk, stage, offset: 500, delay: 10)
+  add_round_trips(edit atlas, stage, booth, offset: 500, delay: 10)
+  add_round_trips(edit atlas, desk, booth, offset: 1000, delay: 10)
   contradict(edit atlas, desk, booth)
   expect locate(atlas, marker) fails Contradiction.exchanges(Pair { from: desk, to: booth })
 }
 
 test "a contradiction between other machines only matters once the marker reaches one of them" {
   var atlas = Atlas.new()
-  link(edit atlas, booth, stage, offset: 1000, delay: 10)
+  add_round_trips(edit atlas, booth, stage, offset: 1000, delay: 10)
   contradict(edit atlas, booth, stage)
   expect locate(atlas, marker).keys() == [desk]
 
-  link(edit atlas, desk, stage, offset: 0, delay: 10)
+  add_round_trips(edit atlas, desk, stage, offset: 0, delay: 10)
   expect locate(atlas, marker) fails Contradiction.exchanges(Pair { from: stage, to: booth })
 }
 
@@ -101,7 +102,7 @@ test "a marker reaches thousands of counters quickly, in whatever order they wer
   rng.shuffle(edit links)
   var atlas = Atlas.new()
   for (a, b) in links {
-    link(edit atlas, counters[a], counters[b], offset: 0, delay: rng.below(4))
+    add_round_trips(edit atlas, counters[a], counters[b], offset: 0, delay: rng.below(4))
   }
 
   spans = locate(atlas, Reading { counter: counters[rng.below(counters.size)], sample: 24_000 })
@@ -113,30 +114,14 @@ test "a marker reaches thousands of counters quickly, in whatever order they wer
 const van = Counter { machine: 3, run: 1 }
 const far = 10_000_000_000
 
-// Messages that take no time, at samples 0 and `far` of `from`.
-fn wire(edit atlas: Atlas, from: Counter, to: Counter, at_start: Int, at_end: Int) {
-  for (here, there) in [(0, at_start), (far, far + at_end)] {
-    _ = atlas.learn(trip(from, here, to, there))
-    _ = atlas.learn(trip(to, there, from, here))
-  }
-}
-
-// Messages that take `delay` samples each way.
-fn radio(edit atlas: Atlas, from: Counter, to: Counter, delay: Int) {
-  for at in [0, far] {
-    _ = atlas.learn(trip(from, at, to, at + delay))
-    _ = atlas.learn(trip(to, at + delay, from, at + 2 * delay))
-  }
-}
-
 // A ring that's out by `at_start` samples at first and by `at_end` at last, and a van that's far
 // from it.
 fn ring(at_start: Int, at_end: Int, delay: Int) -> Atlas {
   var atlas = Atlas.new()
-  radio(edit atlas, van, desk, delay)
-  wire(edit atlas, desk, booth, 0, 0)
-  wire(edit atlas, booth, stage, 0, 0)
-  wire(edit atlas, stage, desk, at_start, at_end)
+  add_round_trips(edit atlas, van, desk, delay: delay, apart: far)
+  add_round_trips(edit atlas, desk, booth, apart: far)
+  add_round_trips(edit atlas, booth, stage, apart: far)
+  add_round_trips(edit atlas, stage, desk, offset: at_start, apart: far, gain: at_end - at_start)
   atlas
 }
 
@@ -179,12 +164,12 @@ fn settle_slowly(atlas: Atlas, origin: Reading) -> Spans? {
 fn random_ring(seed: Int, delay: Int) -> Atlas {
   var rng = random.new(seed), atlas = Atlas.new()
   counters = List.filled_by(rng.between(3, 7), at => Counter { machine: at + 4, run: 1 })
-  radio(edit atlas, van, counters[0], delay)
+  add_round_trips(edit atlas, van, counters[0], delay: delay, apart: far)
   for later in 1..counters.size {
     for earlier in 0..later {
       if not [1, counters.size - 1].has(later - earlier) and rng.below(3) > 0 { continue }
       gap = rng.between(-2, 2)
-      wire(edit atlas, counters[earlier], counters[later], gap, gap)
+      add_round_trips(edit atlas, counters[earlier], counters[later], offset: gap, apart: far)
     }
   }
 

@@ -10,12 +10,38 @@ pub fn trip(from: Counter, sent: Sample, to: Counter, received: Sample) -> Trip 
   }
 }
 
-// Two round trips 48,000 samples apart, in which each message takes `delay` samples.
-pub fn link(edit atlas: Atlas, from: Counter, to: Counter, offset: Int, delay: Int) {
-  for at in [0, 48_000] {
-    _ = atlas.learn(trip(from, at, to, at + offset + delay))
-    _ = atlas.learn(trip(to, at + offset + delay, from, at + 2 * delay))
+// Joins two counters as real machines would, with a round trip at sample 0 of `from` and another
+// `apart` samples later. Each message takes `delay` samples. `to` is `offset` samples ahead at the
+// first, and `gain` more at the second.
+pub fn add_round_trips(
+  edit atlas: Atlas,
+  from: Counter,
+  to: Counter,
+  offset: Int = 0,
+  delay: Int = 0,
+  apart: Int = 48_000,
+  gain: Int = 0,
+) {
+  for (at, ahead) in [(0, offset), (apart, offset + gain)] {
+    _ = atlas.learn(trip(from, at, to, at + ahead + delay))
+    _ = atlas.learn(trip(to, at + ahead + delay, from, at + 2 * delay))
   }
+}
+
+// Two readings of a counter, at the same two instants as every other's.
+pub data Stretch { counter: Counter, start: Sample, end: Sample }
+
+// Adds messages that keep `to` from being over `slack` samples ahead of the line through these
+// readings. They're made up to be exact, where a real message would leave a sample of doubt.
+pub fn pin_one_way(edit atlas: Atlas, from: Stretch, to: Stretch, slack: Int = 0) {
+  _ = atlas.learn(trip(from.counter, from.start, to.counter, to.start + slack - 1))
+  _ = atlas.learn(trip(from.counter, from.end, to.counter, to.end + slack - 1))
+}
+
+// With no slack, this leaves only the line through these readings.
+pub fn pin_both_ways(edit atlas: Atlas, a: Stretch, b: Stretch, slack: Int = 0) {
+  pin_one_way(edit atlas, a, b, slack)
+  pin_one_way(edit atlas, b, a, slack)
 }
 
 // A studio of up to five machines, with any links. Its times are coarse, so that they often tie.
@@ -52,18 +78,3 @@ pub fn random_scenario(edit rng: Rng) -> Text {
 }
 
 fn pick(edit rng: Rng, choices: [Str]) -> Text { choices[rng.below(choices.size)] }
-
-// Two readings of a counter, at the same two instants as every other's.
-pub data Stretch { counter: Counter, start: Sample, end: Sample }
-
-// Messages that keep `to` from being ahead of the line through these readings, or over `slack`
-// samples ahead. With the same in the other direction and no slack, they leave only that line.
-pub fn bound(edit atlas: Atlas, from: Stretch, to: Stretch, slack: Int = 0) {
-  _ = atlas.learn(trip(from.counter, from.start, to.counter, to.start + slack - 1))
-  _ = atlas.learn(trip(from.counter, from.end, to.counter, to.end + slack - 1))
-}
-
-pub fn tie(edit atlas: Atlas, a: Stretch, b: Stretch, slack: Int = 0) {
-  bound(edit atlas, a, b, slack)
-  bound(edit atlas, b, a, slack)
-}

@@ -1,7 +1,7 @@
 import random { Rng }
 import ./atlas { Pair }
 import ./fit { Sample, Span }
-import ./helpers { Stretch, bound, link, tie, trip }
+import ./helpers { Stretch, add_round_trips, pin_both_ways, pin_one_way, trip }
 import ./placement { Candidate }
 
 const desk = Counter { machine: 0, run: 1 }
@@ -16,8 +16,8 @@ const machines: List<Workstation> = [
 // The booth's first run stops at the desk's 30,000, and its second starts at the desk's `restart`.
 fn studio(restart: Int) -> Atlas {
   var atlas = Atlas.new()
-  link(edit atlas, desk, booth, offset: 0, delay: 10)
-  link(edit atlas, desk, booth_again, offset: -restart, delay: 10)
+  add_round_trips(edit atlas, desk, booth, offset: 0, delay: 10)
+  add_round_trips(edit atlas, desk, booth_again, offset: -restart, delay: 10)
   atlas
 }
 
@@ -87,18 +87,26 @@ fn survey_ring(seed: Int, gap: Int) -> RingSurvey {
   var rng = random.new(seed), atlas = Atlas.new()
   stretches = random_stretches(rng.between(4, 60), edit rng)
   (van, ring) = (stretches[0], stretches[1..])
-  for at in 1..ring.size { tie(edit atlas, ring[at - 1], ring[at]) }
+  for at in 1..ring.size { pin_both_ways(edit atlas, ring[at - 1], ring[at]) }
 
   // The last link may only work in the direction that shows the gap.
   last = ring[ring.size - 1]
   shifted = Stretch { ..ring[0], start: ring[0].start + gap, end: ring[0].end + gap }
   is_one_way = rng.below(4) == 0
-  if gap <= 0 or not is_one_way { bound(edit atlas, last, shifted) }
-  if gap >= 0 or not is_one_way { bound(edit atlas, shifted, last) }
+  if gap <= 0 or not is_one_way { pin_one_way(edit atlas, last, shifted) }
+  if gap >= 0 or not is_one_way { pin_one_way(edit atlas, shifted, last) }
 
   // A shortcut makes more loops, and the van makes the marker's range wide.
-  if ring.size > 3 { tie(edit atlas, ring[0], ring[2], slack: rng.between(1, 5)) }
-  tie(edit atlas, van, ring[rng.below(ring.size)], slack: [0, 3, 1000, 10_000_000][rng.below(4)])
+  if ring.size > 3 {
+    pin_both_ways(edit atlas, ring[0], ring[2], slack: rng.between(1, 5))
+  }
+
+  pin_both_ways(
+    edit atlas,
+    van,
+    ring[rng.below(ring.size)],
+    slack: [0, 3, 1000, 10_000_000][rng.below(4)],
+  )
 
   own = if rng.below(2) == 0 { van } else { ring[rng.below(ring.size)] }
   quarter = (own.end - own.start) / 4
@@ -132,9 +140,9 @@ fn twisted_ring(gap: Int) -> Atlas {
   })
 
   var atlas = Atlas.new()
-  tie(edit atlas, stretches[0], stretches[1], slack: 1000)
-  for at in 2..9 { tie(edit atlas, stretches[at - 1], stretches[at]) }
-  tie(edit atlas, stretches[8], Stretch {
+  pin_both_ways(edit atlas, stretches[0], stretches[1], slack: 1000)
+  for at in 2..9 { pin_both_ways(edit atlas, stretches[at - 1], stretches[at]) }
+  pin_both_ways(edit atlas, stretches[8], Stretch {
     ..stretches[1],
     start: -gap,
     end: stretches[1].end + gap,
