@@ -78,3 +78,16 @@ pub fn random_scenario(edit rng: Rng) -> Text {
 }
 
 fn pick(edit rng: Rng, choices: [Str]) -> Text { choices[rng.below(choices.size)] }
+
+// One table of a report, split into words. The row that names its columns is left out.
+pub data PrintedTable { title: List<Text>, rows: List<List<Text>> }
+
+// The tables whose titles begin with `start`.
+pub fn printed_tables(report: Str, start: Str) -> List<PrintedTable> {
+  report.split_text("\n\n").filter(part => part.starts_with(start)).map(part => {
+    lines = part.lines().map(line => line.words().map(word => Text(word)))
+    PrintedTable { title: lines[0], rows: lines[2..] }
+  })
+}
+
+pub fn whole(word: Str) -> Int { word.to_int() else panic("expected a whole number") }

@@ -1,6 +1,6 @@
 // These tests read the printed report, and compare it with a truth that they work out themselves.
 import random
-import ./helpers { random_scenario }
+import ./helpers { printed_tables, random_scenario, whole }
 import ./machine { Machine, Time }
 import ./scenario { Scenario, parse }
 
@@ -10,16 +10,9 @@ fn report_until(scenario: Scenario, time: Time, seed: Int = 1) -> Text {
   report(simulation)
 }
 
-// The words of each row, for each table whose title begins with `title`.
-fn tables(printed: Str, title: Str) -> List<List<List<Text>>> {
-  printed.split_text("\n\n").filter(part => part.starts_with(title)).map(part => {
-    part.lines()[2..].map(line => line.words().map(word => Text(word)))
-  })
+fn clock_rows(printed: Str) -> List<List<Text>> {
+  printed_tables(printed, "Clocks").first()?.rows else []
 }
-
-fn clock_rows(printed: Str) -> List<List<Text>> { tables(printed, "Clocks").first() else [] }
-
-fn whole(word: Str) -> Int { word.to_int() else panic("expected a whole number") }
 
 // Reads a drift such as -12.500, which may be too large for an Int.
 fn billionths(word: Str) -> i128 {
@@ -110,11 +103,11 @@ test "each printed row of a marker is true, whenever the session is stopped" (se
   scenario = parse(random_scenario(edit rng))
   until = rng.between(1, 20) * 1s
   markers = scenario.markers.filter(marker => marker.time <= until)
-  printed = tables(report_until(scenario, until, seed), "Marker")
+  printed = printed_tables(report_until(scenario, until, seed), "Marker")
   expect printed.size == markers.size
   for at, marker in markers {
     for machine in scenario.machines {
-      check_rows(printed[at].filter(row => row[0] == machine.name), machine, marker.time)
+      check_rows(printed[at].rows.filter(row => row[0] == machine.name), machine, marker.time)
     }
   }
 }
@@ -180,7 +173,8 @@ test "a restart only shows in a report once it has happened" {
     """)
 
   rows_of_b = [9999ms, 10s, 10999ms, 11s].map(time => {
-    tables(report_until(scenario, time), "Marker")[0][1..].map(row => row[3..].join(" "))
+    printed_tables(report_until(scenario, time), "Marker")[0].rows[1..]
+      .map(row => row[3..].join(" "))
   })
 
   // The true sample is 475,200, and the first run stops at 480,000.

@@ -1,6 +1,6 @@
 // These tests write the log of a random studio, and compare the printed report with its truth.
 import random { Rng }
-import ./helpers { random_scenario }
+import ./helpers { PrintedTable, printed_tables, random_scenario, whole }
 import ./machine { Machine, Time }
 import ./scenario { Scenario, parse }
 import ./session { read_session }
@@ -58,16 +58,11 @@ fn message_lines(studio: Scenario, edit rng: Rng, slip: Duration = 0s) -> List<T
   lines
 }
 
-data Table { name: Text, own_machine: Text, rows: List<List<Text>> }
+fn marker_tables(report: Report) -> List<PrintedTable> { printed_tables(report.text, "Marker") }
 
-fn marker_tables(report: Report) -> List<Table> {
-  report.text.split_text("\n\n").filter(part => part.starts_with("Marker")).map(part => {
-    lines = part.lines().map(line => line.words().map(word => Text(word)))
-    Table { name: lines[0][1].trim_suffix(","), own_machine: lines[0][4], rows: lines[2..] }
-  })
-}
-
-fn whole(word: Str) -> Int { word.to_int() else panic("expected a whole number") }
+// A title begins "Marker NAME, placed on MACHINE".
+fn marker_name(marker: PrintedTable) -> Text { marker.title[1].trim_suffix(",") }
+fn own_machine(marker: PrintedTable) -> Text { marker.title[4] }
 
 fn includes(row: [Text], run: Int, first: Int, last: Int) -> Bool {
   row[1] == "{run}" and (row[2] == "?" or (whole(row[2]) <= first and last <= whole(row[3])))
@@ -83,7 +78,7 @@ test "a true log has no contradiction, and each of its rows is true" (seed: Int)
       rows = marker.rows.filter(row => row[0] == machine.name)
       is_certain = rows.any(row => row.size == 5)
       expect rows.size == 1 or (rows.size > 1 and not is_certain)
-      match machine.position(whole(marker.name) * 1us) {
+      match machine.position(whole(marker_name(marker)) * 1us) {
         some(truth) => expect rows.any(row => includes(row, truth.run, truth.sample, truth.sample))
         none => expect not is_certain
       }
@@ -130,9 +125,9 @@ test "each contradiction is told, and leaves a marker only its own machine's ran
   misfits = report.text.lines().count(line => line.ends_with("contradicted"))
   expect report.contradictions.size == misfits + markers.size
   for at, marker in markers {
-    expect report.contradictions[misfits + at].starts_with("marker {marker.name},")
+    expect report.contradictions[misfits + at].starts_with("marker {marker_name(marker)},")
     for row in marker.rows {
-      if row[0] == marker.own_machine {
+      if row[0] == own_machine(marker) {
         expect row.size == 5 and row[4] == "1"
       } else {
         expect row[1..].join(" ") == "- ? ? ? exchanges contradict"
