@@ -1,6 +1,7 @@
 #!/bin/sh
 # Runs the built program on large sessions, and checks that every true sample is in its range.
 set -eu
+. "$(dirname "$0")/helpers.sh"
 
 # Reads a report, which has to have $1 ranges of at most $2 samples, each holding the true sample.
 check_ranges() {
@@ -24,8 +25,8 @@ check_ranges() {
   done
   for i in $(seq 1 400); do echo "marker k$i --on m$((i % 12)) --at $((i * 60 + 30))s"; done
 } > day
-"$PROGRAM" day > report
-check_ranges 4800 200 < report
+expect_exit 0 "$PROGRAM" day
+check_ranges 4800 200 < out
 
 # The longest session, on the fastest and the slowest counters. The slow one ticks every 2 seconds,
 # which is 30 million of a fast one's samples, and chaining through it costs a few such ticks.
@@ -39,8 +40,8 @@ link slow far --jitter 1s
 marker early --on fast --at 1h
 marker last --on far --at 2400h
 END
-"$PROGRAM" extremes > report
-check_ranges 6 150000000 < report
+expect_exit 0 "$PROGRAM" extremes
+check_ranges 6 150000000 < out
 
 # With no drift and no jitter, every exchange is news, and one machine is off for nearly all of it.
 # This takes about a second.
@@ -55,8 +56,8 @@ link booth stage
 link desk late
 marker last --on late --at 23h30m
 END
-timeout 30 "$PROGRAM" quiet > report
-check_ranges 4 100 < report
+expect_exit 0 timeout 30 "$PROGRAM" quiet
+check_ranges 4 100 < out
 
 # Two machines restart in turn 1,000 times, so a late marker is 1,000 fits away from the first run.
 # This takes about a second.
@@ -67,5 +68,5 @@ check_ranges 4 100 < report
     echo "marker k$i --on m0 --at $((i * 28 + 14))s"
   done
 } > restarts
-timeout 30 "$PROGRAM" restarts > report
-check_ranges 2000 200 < report
+expect_exit 0 timeout 30 "$PROGRAM" restarts
+check_ranges 2000 200 < out

@@ -1,17 +1,11 @@
 #!/bin/sh
 # Runs the built program on logs of a million messages and 1,000 markers. Each takes about a second.
 set -eu
+. "$(dirname "$0")/helpers.sh"
 
 # Lines up a log, which has to exit with $2 in good time.
 line_up() {
-  code=0
-  timeout 60 "$PROGRAM" --log "$1" > report 2> err || code=$?
-  [ "$code" = "$2" ] || { echo "$1: expected exit code $2, but got $code: $(head -3 err)"; exit 1; }
-}
-
-expect_count() {
-  count=$(grep -c -- "$2" "$1" || true)
-  [ "$count" = "$3" ] || { echo "expected '$2' $3 times in $1, but got $count"; exit 1; }
+  expect_exit "$2" timeout 60 "$PROGRAM" --log "$1"
 }
 
 # Eight hours on 16 machines that are all linked. Machine m runs 10m parts per million fast, and a
@@ -36,12 +30,12 @@ awk '
   { truth = time + int(time * substr($1, 2) / 100000); rows++ }
   NF != 5 || truth < $3 || truth > $4 || $5 > 40 { print "bad row: " $0; bad = 1 }
   END { exit bad || rows != 16000 }
-' report
+' out
 
-mv report in_order
+mv out in_order
 sort -r day > by_sender
 line_up by_sender 0
-cmp in_order report
+cmp in_order out
 
 # The same machines, with no drift, all lose power 19 times and start again at once. The last marker
 # of each run is after all of its messages, so it may or may not be in that run of the others.
@@ -62,7 +56,7 @@ true_ranges() {
   awk '
     /^Marker/ { run = $8; sample = $11; next }
     $2 == run && $3 != "?" && $3 <= sample && sample <= $4 { print $1, $2, $3, $4 }
-  ' report
+  ' out
 }
 
 line_up crashes 0
@@ -91,11 +85,11 @@ curve() {
 
 curve 100000000000
 line_up curve 0
-expect_count report '^b  *1  *[0-9]' 1000
+expect_count out '^b  *1  *[0-9]' 1000
 
 curve -1000
 line_up curve 4
-expect_count report 'exchanges contradict' 1000
+expect_count out 'exchanges contradict' 1000
 expect_count err 'true: curve line [0-9]*\(, curve line [0-9]*\)\{1,2\}$' 1
 
 # One of the links among 16 machines is four samples out, and every marker's range is billions wide.
@@ -115,7 +109,7 @@ awk 'BEGIN {
   for (i = 0; i < 1000; i++) printf "marker k%d van 1 %.0f\n", i, 5e9 + i
 }' > loop
 line_up loop 4
-expect_count report 'exchanges contradict' 16000
+expect_count out 'exchanges contradict' 16000
 expect_count err 'a loop of links' 1000
 
 # In a ring of 16 drifting machines, one link is $1 samples out. Half of the markers are on the ring,
@@ -143,4 +137,4 @@ ring 0
 line_up ring 0
 ring 3
 line_up ring 4
-expect_count report 'exchanges contradict' 16000
+expect_count out 'exchanges contradict' 16000

@@ -2,6 +2,7 @@
 # Runs the built program on studios whose machines restart in turn, so that each marker has a great
 # many routes to each run. Each takes a few seconds.
 set -eu
+. "$(dirname "$0")/helpers.sh"
 
 # Writes a true log of eight hours, with 1,000 markers. Its arguments are awk's settings:
 #   n         how many machines there are, in a ring
@@ -36,8 +37,8 @@ ring() {
 expect_report() {
   expected=$1
   shift
-  timeout 30 "$PROGRAM" "$@" > report || { echo "$*: exit code $?"; exit 1; }
-  sum=$(cksum < report | cut -d ' ' -f 1)
+  expect_exit 0 timeout 30 "$PROGRAM" "$@"
+  sum=$(cksum < out | cut -d ' ' -f 1)
   [ "$sum" = "$expected" ] || { echo "$*: expected checksum $expected, but got $sum"; exit 1; }
 }
 
