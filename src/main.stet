@@ -4,11 +4,11 @@ import cli
 import io
 import system
 import ./machine { Time }
-import ./report { report }
 import ./scenario { parse }
 import ./session { LogFile, read_session, unended_lines }
 import ./session_report { report_session }
 import ./simulation { Simulation }
+import ./simulation_report { report_simulation }
 
 // Prints each marker's possible samples on every workstation, in a simulated or a real session.
 //
@@ -60,7 +60,7 @@ fn run_scenario(options: Options) -> u8 {
 
   var simulation = Simulation.new(scenario, options.seed else 1)
   simulation.run_until(end)
-  print_report(report(simulation), contradictions: [])
+  print_report(report_simulation(simulation), contradictions: [])
 }
 
 fn run_log(options: Options) -> u8 {

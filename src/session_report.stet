@@ -4,9 +4,9 @@ import ./atlas { Atlas, Pair, ordered_pair }
 import ./blame { blame }
 import ./counters { Counter }
 import ./placement { place_exactly }
-import ./report { drift_and_offset, format_clocks, placement_rows }
 import ./session { LogFile, Session, Source }
 import ./survey { Conflict, Finding, survey }
+import ./tables { drift_and_offset, format_clocks, placement_rows }
 import ./workstation { Marker, Workstation, measure_crashes }
 
 pub data Report {

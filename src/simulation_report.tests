@@ -7,7 +7,7 @@ import ./scenario { Scenario, parse }
 fn report_until(scenario: Scenario, time: Time, seed: Int = 1) -> Text {
   var simulation = Simulation.new(scenario, seed)
   simulation.run_until(time)
-  report(simulation)
+  report_simulation(simulation)
 }
 
 fn clock_rows(printed: Str) -> List<List<Text>> {

@@ -1,13 +1,10 @@
 // Writes what the nodes worked out, beside the truth that only the simulation knows.
 import unicode
 import ./findings { find }
-import ./fit { Fit, Span, any_speed }
-import ./machine { Rate }
-import ./placement { Placement }
 import ./simulation { Placed, Simulation }
-import ./speeds { drift_range }
+import ./tables { drift_and_offset, format_clocks, placement_rows }
 
-pub fn report(simulation: Simulation) -> Text {
+pub fn report_simulation(simulation: Simulation) -> Text {
   var text = "After {simulation.now}: {simulation.sent.with_noun("message", "messages")} sent, "
   text.add("{simulation.received.with_commas()} received\n")
   if not simulation.scenario.links.is_empty() { text.add("\n{clock_table(simulation)}") }
@@ -24,11 +21,6 @@ fn clock_table(simulation: Simulation) -> Text {
   format_clocks(rows)
 }
 
-pub fn format_clocks(rows: [List<Text>]) -> Text {
-  heading: List<Text> = ["from", "run", "to", "run", "drift (ppm)", "offset (samples)"]
-  "Clocks\n{unicode.format_table([heading] + rows, [:left, :right, :left, :right])}"
-}
-
 // What one end of a link knows of the other's clock, with a row for each pair of their runs.
 fn link_rows(simulation: Simulation, from_index: Size, to_index: Size) -> List<List<Text>> {
   from = simulation.scenario.machines[from_index]
@@ -42,13 +34,6 @@ fn link_rows(simulation: Simulation, from_index: Size, to_index: Size) -> List<L
     runs: List<Text> = [from.name, "{pair.from.run}", to.name, "{pair.to.run}"]
     runs + drift_and_offset(fits[pair], from.rate, to.rate)
   })
-}
-
-pub fn drift_and_offset(fit: Fit, from_rate: Rate, to_rate: Rate) -> List<Text> {
-  slopes = fit.slopes else return ["contradicted", "contradicted"]
-  drift = if slopes == any_speed { "?" } else { drift_range(slopes, from_rate, to_rate) }
-  offset = fit.translate(Span { first: 0, last: 0 }).map(span => "{span.first} to {span.last}")
-  [drift, offset else "?"]
 }
 
 fn marker_table(simulation: Simulation, placed: Placed) -> Text {
@@ -69,22 +54,4 @@ fn marker_table(simulation: Simulation, placed: Placed) -> Text {
 
   heading = "Marker {marker.name}, placed on {machines[marker.machine].name} at {marker.time}"
   "{heading}\n{unicode.format_table(rows, [:left, :right, :right, :right, :right, :right, :right])}"
-}
-
-pub fn placement_rows(placement: Placement) -> List<List<Text>> {
-  if placement.candidates.is_empty() { return [["-", "-", "-", "-", "not recording"]] }
-
-  var rows = List<List<Text>>()
-  for candidate in placement.candidates {
-    span = candidate.span else {
-      rows.push(["{candidate.run}", "?", "?", "?", "no exchanges bound it"])
-      continue
-    }
-
-    note = if placement.is_certain { "" } else { "if this run was recording" }
-    width = span.last - span.first + 1
-    rows.push(["{candidate.run}", "{span.first}", "{span.last}", "{width}", note])
-  }
-
-  rows
 }
