@@ -1,4 +1,5 @@
-// All that one node knows about how the studio's counters relate.
+// All that some messages show about how a studio's counters relate. Each simulated node has an
+// atlas of those that it has heard of, and a real session has one for its whole log.
 import ./ceilings { Line }
 import ./counters { Counter, Trip, World, true_lines_obey }
 import ./fit {

@@ -11,6 +11,12 @@ pub data Counter { machine: Size, run: Size }
 
 pub data Reading { counter: Counter, sample: Sample }
 
+// Where one machine is in its recordings. Runs are numbered from 1.
+pub data Position { run: Size, sample: Sample }
+
+// The samples a second that a counter is meant to count.
+pub type Rate = Int where 1 <= it <= 10_000_000
+
 // One message's way from one machine to another.
 pub data Trip { sent: Reading, received: Reading }
   where sent.counter.machine != received.counter.machine

@@ -1,5 +1,8 @@
 // Splits a log or a scenario into lines, and a line into words.
 
+// A word that names a machine or a marker.
+pub type Name = Text where not it.chars.any(c => c.is_unsafe_to_print()), "has to be printable"
+
 const line_endings = ascii_set("\r\n")
 
 // A line ends with LF, CRLF or a lone CR. The last item is what follows the last of those, which is

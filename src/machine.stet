@@ -1,9 +1,10 @@
 // A simulated workstation's hardware: when it's on, and what its counter really reads.
+import ./counters { Position, Rate }
 import ./fit { Sample }
 
-// These limits keep every reading inside a Sample, and every pair of speeds inside `any_speed`.
+// With a Rate's, these limits keep every reading inside a Sample, and every pair of speeds inside
+// `any_speed`.
 pub type Time = Duration where 0s <= it <= 2400h, "must be at most 100 days"
-pub type Rate = Int where 1 <= it <= 10_000_000
 pub type Ppm = Decimal(3)
 pub type Drift = Ppm where -500_000 <= it <= 500_000
 
@@ -42,9 +43,6 @@ pub spec fn Machine.runs_begun_by(self, time: Duration) -> Int {
 pub spec fn Run.includes(self, time: Duration) -> Bool {
   @start <= time and if @end is some(end) { time < end }
 }
-
-// Runs are numbered from 1.
-pub data Position { run: Size, sample: Sample }
 
 // The counter's reading once it has been going for `elapsed`.
 pub fn Machine.count(self, elapsed: Time) -> Sample {

@@ -1,8 +1,7 @@
 // Describes what really happened in a logged session, for claims to compare a survey with. It says
 // what the proofs assume of a true log, and what it means for a marker's rows to be right.
-import ./counters { Counter, Instant, Reading, Trip, World }
+import ./counters { Counter, Instant, Position, Reading, Trip, World }
 import ./fit { Sample, is_at_least }
-import ./machine { Position }
 import ./placement { Placement, place_exactly }
 import ./workstation { Marker, Workstation, ending_of, is_logged }
 

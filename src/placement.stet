@@ -2,8 +2,8 @@
 //
 // A fit extends a run's counter forever in both directions, so a marker gets a span in runs that
 // hadn't begun or were already over. Comparing the span with the recording rules those out.
+import ./counters { Position }
 import ./fit { Sample, Span }
-import ./machine { Position }
 
 pub type Count = Sample where it >= 0
 

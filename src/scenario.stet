@@ -1,13 +1,13 @@
 // Reads the description of a session. Each line is written like a command, in any order.
 import cli
 import system
-import ./lines { split_lines, words_before_comment }
-import ./machine { Drift, Machine, Rate, Time }
+import ./counters { Rate }
+import ./lines { Name, split_lines, words_before_comment }
+import ./machine { Drift, Machine, Time }
 
 pub type Interval = Time where it > 0s, "must be more than 0s"
 pub type Percent = Decimal(3)
 pub type Loss = Percent where 0 <= it <= 100
-pub type Name = Text where not it.chars.any(c => c.is_unsafe_to_print()), "has to be printable"
 
 // One direction of a link. Machines are given by their place in `Scenario.machines`.
 pub data Lane { from: Size, to: Size, delay: Time, jitter: Time, loss: Loss }

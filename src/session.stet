@@ -1,10 +1,8 @@
 // Reads the logs of a real session. Each line is written like a command, in any order.
 import cli
-import ./counters { Counter, Reading, Trip }
-import ./lines { split_lines, words_before_comment }
-import ./machine { Rate }
+import ./counters { Counter, Rate, Reading, Trip }
+import ./lines { Name, split_lines, words_before_comment }
 import ./placement { Count }
-import ./scenario { Name }
 import ./workstation { Marker, Workstation }
 
 pub data LogFile { name: Text, bytes: List<u8> }

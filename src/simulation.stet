@@ -3,9 +3,9 @@
 part proofs/simulation
 
 import random { Rng }
-import ./counters { Reading, Trip }
+import ./counters { Position, Reading, Trip }
 import ./fit { Sample }
-import ./machine { Machine, Position, Time }
+import ./machine { Machine, Time }
 import ./node { Message, Node }
 import ./scenario { Lane, Marker, Scenario }
 import ./truth { instant, position_is_shown, trip_is_permitted, was_read_by, world_of }

@@ -1,5 +1,5 @@
 // Turns a fit's slopes into parts per million, as people give a clock's drift.
-import ./machine { Rate }
+import ./counters { Rate }
 import ./slopes { Slope, Slopes }
 
 // How much faster the second counter is than the first, beyond what their rates explain. The

@@ -1,7 +1,7 @@
 // Formats the parts of a report that are the same for a simulation and for a log.
 import unicode
+import ./counters { Rate }
 import ./fit { Fit, Span, any_speed }
-import ./machine { Rate }
 import ./placement { Placement }
 import ./speeds { drift_range }
 

@@ -1,9 +1,9 @@
 // Describes the simulated machines as a World, so that what's proved of nodes in any steady world
 // applies to the samples that the report calls true.
 import ./ceilings { Line }
-import ./counters { Counter, Instant, Motion, Reading, Trip, World }
+import ./counters { Counter, Instant, Motion, Position, Reading, Trip, World }
 import ./fit { Span, any_speed }
-import ./machine { Machine, Position, Run, Time }
+import ./machine { Machine, Run, Time }
 import ./slopes { Ratio }
 
 const micros_per_billion_seconds = 1_000_000_000_000_000

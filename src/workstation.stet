@@ -1,7 +1,6 @@
 // A machine in a real session, and what its log shows of how each of its runs ended.
-import ./counters { Counter, Reading, Trip }
+import ./counters { Counter, Rate, Reading, Trip }
 import ./fit { Sample }
-import ./machine { Rate }
 import ./placement { Count, Ending }
 
 pub type Workstation {
