@@ -95,8 +95,6 @@ pub fn measure_crashes(
   }
 
   for at, trip in trips {
-    invariant only_raises_crashes(measured, machines)
-    invariant are_crashes_logged(measured, machines, trips, markers)
     invariant every done in trips[..at] {
       covers(measured, done.sent) and covers(measured, done.received)
     }

@@ -81,6 +81,7 @@ proof fn turning_point_is_touched(
   spec turned = nearest_touching(points, at, slope)
   claim slopes.has(turned) and touches(points, at, turned)
 
+  // It turns to the chord on one side, which `is_passed` compared with both ends of the range.
   spec (low, high, pivot) = (slopes.low.ratio(), slopes.high.ratio(), points[at])
   if at > 0 and not is_at_most(chord(points[at - 1], pivot), slope) {
     compares_with_chord(low, points[at - 1], pivot)
@@ -118,11 +119,9 @@ proof fn turning_raises(
   spec (low, high, slope, pivot) = (slopes.low.ratio(), slopes.high.ratio(), line.slope, points[at])
   if at > 0 and not is_at_most(chord(points[at - 1], pivot), slope) {
     compares_with_chord(low, points[at - 1], pivot)
-    compares_with_chord(high, pivot, points[at - 1])
     steeper_is_higher(slope, turned, fine_x - pivot.x * parts, fine_y - pivot.y * parts)
   } else if at < points.size - 1 and not is_at_most(slope, chord(pivot, points[at + 1])) {
     spec next = points[at + 1]
-    compares_with_chord(low, pivot, next)
     compares_with_chord(high, next, pivot)
     line_is_below(line, next, fine_x, fine_y)
   }

@@ -130,6 +130,7 @@ proof fn more_trips_narrow_rows(
   claim place_on(higher[index], index, origin, after)
     .is_within(place_on(lower[index], index, origin, before), machines[index].endings.size)
 
+  // Whatever raised a crashed run's sample among the fewer trips is among the others too.
   prove every at, ending in lower[index].endings {
     if ending is :crashed(reached) {
       higher[index].endings[at] is :crashed(further) and further >= reached
