@@ -5,10 +5,10 @@ Recording workstations count samples at slightly different speeds, so long takes
 could be on each of the others. It works that out from counter readings that the machines exchange.
 It can simulate a studio, or read the logs of a real session.
 
-It's proved that, if the clocks were steady and the readings are true, each range contains the true
-sample, and another message never widens it. Reading the input and printing the report are only
-tested. [What's proved](#whats-proved) and [What's only tested](#whats-only-tested) say just where
-that line falls.
+It's proved that, if the clocks were steady and the readings are true, the range for the run that a
+machine was recording contains the true sample, and another message never widens it. Reading the
+input and printing the report are only tested. [What's proved](#whats-proved) and
+[What's only tested](#whats-only-tested) have the details.
 
 Build it with `stet build`, which writes the program to tmp/main.
 
@@ -108,7 +108,8 @@ slip. The last run is still recording unless it has a stop.
 
 ### Crashes
 A workstation that crashes or loses power never logs its stop, and you needn't add one. A run that
-has no stop, and isn't its machine's last, crashed. That alone leaves the exit code at 0.
+has no stop, and isn't its machine's last, crashed. That alone leaves the exit code at 0, and
+standard error empty.
 
 **A crash can cut a log's last line short,** so that a marker at 950000 reads as 9500. If the last
 line of a file or of standard input has no line ending, and isn't blank or just a comment, standard
