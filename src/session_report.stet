@@ -43,9 +43,10 @@ fn blame_misfits(session: Session, misfits: [Pair], files: [LogFile]) -> List<Te
   // Most logs have none, and grouping their trips would take time.
   if misfits.is_empty() { return [] }
 
-  trips = session.trips.group_by(trip => ordered_pair(trip))
+  var trips = session.trips.group_by(trip => ordered_pair(trip))
   misfits.map(pair => {
-    lines = describe_lines(blame(pair, trips[pair]).map(trip => session.sources[trip]), files)
+    between = trips.swap_remove(pair) else panic("a pair with a fit has trips")
+    lines = describe_lines(blame(pair, between).map(trip => session.sources[trip]), files)
     "{describe_misfit(session.machines, pair)}, as these can't all be true: {lines}"
   })
 }
